@@ -1,0 +1,14 @@
+# Notes
+
+## Open questions
+- **Is "at most 500 keys" a limit, if each key can be any length?** We say no. Every text and collection needs a limit, at any depth and even if it's free, since 500 unlimited keys can still be a huge command.
+- **Does a plain number need a limit?** Only if it's charged for, as a scan's row count is. An id or an offset takes the same room whatever its value.
+- **Is a value checked against an assumed cap?** No. The gate goes by types and never sees a value, so the cap is taken on trust. That's why importers can ban it.
+- **Does time that passes lower the projection?** No, only a command's finishing does. The queue is taken to run one command at a time, in order, and the running one counts in full.
+
+## Rules that must always hold
+1. A command type with a field that has no upper limit is refused when it's registered, unless its author assumed a cap in the marked way.
+2. No command that fits its type's limits costs more than was projected for it.
+3. No command is admitted if it's projected to finish past the bound, and none is turned away as late if it's projected to finish within it.
+4. The queued total is always the sum of the projections of the commands that are still outstanding.
+5. A rejection names the field that contributed most, and leaves the queue as it was.

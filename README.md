@@ -1,0 +1,4 @@
+# admission
+
+A Stet package that keeps a storage service's queue within its latency bound, by rejecting the
+commands that could finish too late.
