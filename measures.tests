@@ -1,0 +1,68 @@
+// Each measure as "name unit limit", where "?" is no limit.
+fn listed<Command: Measured>() -> List<Text> {
+  measures_of<Command>().map(each_one => {
+    limit = each_one.limit.map(size => "{size}") else "?"
+    "{each_one.name} {each_one.unit.name} {limit}"
+  })
+}
+
+type Key = Text where 1 <= it.size <= 256
+type ShortKey = Key where it.size < 16
+
+data Put { key: Key, value: List<u8> where it.size <= 4 << 20 }
+
+expect listed<Put>() == ["key bytes 256", "value bytes 4194304"]
+
+data Batch { puts: List<Put> where it.size <= 500, deletes: List<Key> }
+
+test "what a list holds is measured too" {
+  expect listed<Batch>() == [
+    "puts items 500",
+    "puts[].key bytes 256",
+    "puts[].value bytes 4194304",
+    "deletes items ?",
+    "deletes[] bytes 256",
+  ]
+}
+
+data Tightest { key: ShortKey, other: Key, note: Text } where other.size <= 8, note.size == 3
+
+expect listed<Tightest>() == ["key bytes 15", "other bytes 8", "note bytes 3"]
+
+data Numbers { rows: Int where it <= 1000, id: u64, small: u16, below: i8 where it < -3 }
+
+expect listed<Numbers>()
+  == ["rows number 1000", "id number ?", "small number 65535", "below number 0"]
+
+data Worded {
+  characters: Text where it.char_count() <= 10,
+  joined: Text where it.size <= 5 and it.is_ascii(),
+}
+
+expect listed<Worded>() == ["characters bytes 40", "joined bytes 5"]
+
+data Sized { size: Int, body: Text }
+
+data Loopholes {
+  either: Text where it.size <= 5 or it.is_ascii(),
+  negated: Text where not (it.size <= 5),
+  at_least: Text where 5 <= it.size,
+  other_than: Text where it.size != 5,
+  trimmed: Text where it.trim().size <= 5,
+  outer: List<Text> where it.size <= 5,
+  inner: Sized,
+} where inner.size <= 5
+
+test "a condition that lets a large value through isn't taken for a limit" {
+  expect listed<Loopholes>() == [
+    "either bytes ?",
+    "negated bytes ?",
+    "at_least bytes ?",
+    "other_than bytes ?",
+    "trimmed bytes ?",
+    "outer items 5",
+    "outer[] bytes ?",
+    "inner.size number ?",
+    "inner.body bytes ?",
+  ]
+}
