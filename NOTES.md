@@ -12,3 +12,8 @@
 3. No command is admitted if it's projected to finish past the bound, and none is turned away as late if it's projected to finish within it.
 4. The queued total is always the sum of the projections of the commands that are still outstanding.
 5. A rejection names the field that contributed most, and leaves the queue as it was.
+
+## Other rules
+- A limit has to be in a `where`, and compare `.size` or a number with a constant that's written out. A limit on `char_count()`, on a sum of sizes or inside a function isn't read, so such a field counts as unlimited.
+- If several limits apply, the tightest counts. An integer of up to 32 bits is also limited by its width.
+- A type that holds itself is refused, and so is one whose line skips a field.

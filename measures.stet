@@ -1,6 +1,6 @@
 // Reads the sizes that a command type has, and their limits, from the type's declaration.
 
-import type_parts { Limit, Rule }
+import type_parts { Array, Limit, Optional, Rule, Slice }
 
 // A number is measured by its value, which stands for the bytes or the items that it asks for.
 pub type Unit = bytes | items | number
@@ -8,13 +8,17 @@ pub type Unit = bytes | items | number
 // One size of a command, such as a text's length or a list's count.
 pub data Measure { name: Text, unit: Unit, limit: Size? }
 
+// A part that can't be measured, with its name. A type that holds itself has no largest value, and
+// a skipped field could hide any amount of data.
+pub type Unmeasurable = recursive(Text) | skipped(Text)
+
 // Where the walk through a type has got to, and the tightest limit that it has met for that part.
 data Position { name: Text = "", limit: Size? = none }
 
 // The members are internal, so that no type can misreport its own limits.
 pub trait Measured reads {
   internal const is_byte: Bool = false
-  internal describe(at: Position, edit found: List<Measure>) uses nothing
+  internal describe(at: Position, edit found: List<Measure>) fails Unmeasurable uses nothing
 }
 
 pub fn measures_of<Command: Measured>() -> List<Measure> {
@@ -30,6 +34,11 @@ fn Position.field(self, name: Str) -> Position {
 }
 
 fn Position.item(self) -> Position { Position { name: "{@name}[]" } }
+
+// A tuple's parts, and a case's values, may have only a position.
+fn part_name(name: Str, index: Int) -> Text {
+  if name.is_empty() { "{index}" } else { name }
+}
 
 // A negative number asks for nothing, so a limit below zero is the same as zero.
 fn Position.at_most(self, limit: Int) -> Position {
@@ -53,20 +62,21 @@ fn Position.limited_by(self, part: Str, rules: [Rule], limits: [Limit]) -> Posit
   at
 }
 
-const max_bytes_per_character = 4
-
-// An open end is read as a closed one, which errs on the high side.
+// An open end is read as a closed one, which errs on the high side. A range of characters isn't
+// trusted, since any method that's named char_count gives one, whatever it counts.
 fn upper_limit(rule: Rule, part: Str) -> Int? {
   range = try rule.range
-  if range.part != part { return none }
-  high = try (try range.high).whole
-  if range.unit is :characters { high.checked_mul(max_bytes_per_character) } else { high }
+  if range.part != part or range.unit is :characters { return none }
+  (try range.high).whole
 }
 
 every record of Measured is Measured {
   fn describe(at: Position, edit found: List<Measure>) {
+    if Self.facts.nests { fail Unmeasurable.recursive(at.name) }
+    if Self.facts.skipped.first() is some(name) { fail Unmeasurable.skipped(at.field(name).name) }
     for part<F> in Self {
-      field = at.field(part.name).limited_by(part.name, Self.facts.rules, Self.facts.limits)
+      name = part_name(part.name, part.index)
+      field = at.field(name).limited_by(part.name, Self.facts.rules, Self.facts.limits)
       F.describe(field, edit found)
     }
   }
@@ -74,24 +84,68 @@ every record of Measured is Measured {
 
 every wrapper of Measured is Measured {
   fn describe(at: Position, edit found: List<Measure>) {
+    if Self.facts.nests { fail Unmeasurable.recursive(at.name) }
     for _<F> in Self {
       F.describe(at.limited_by("", Self.facts.rules, Self.facts.limits), edit found)
     }
   }
 }
 
+every variant of Measured is Measured {
+  fn describe(at: Position, edit found: List<Measure>) {
+    if Self.facts.nests { fail Unmeasurable.recursive(at.name) }
+    for case in Self {
+      for part<F> in case {
+        F.describe(at.field(case.name).field(part_name(part.name, part.index)), edit found)
+      }
+    }
+  }
+}
+
+Optional<T: Measured> is Measured {
+  fn describe(at: Position, edit found: List<Measure>) { T.describe(at, edit found) }
+}
+
 Text is Measured {
   fn describe(at: Position, edit found: List<Measure>) { found.push(at.measure(:bytes)) }
 }
 
+Str is Measured {
+  fn describe(at: Position, edit found: List<Measure>) { found.push(at.measure(:bytes)) }
+}
+
+fn describe_collection<Item: Measured>(at: Position, edit found: List<Measure>) {
+  if Item.is_byte {
+    found.push(at.measure(:bytes))
+  } else {
+    found.push(at.measure(:items))
+    Item.describe(at.item(), edit found)
+  }
+}
+
 List<T: Measured> is Measured {
+  fn describe(at: Position, edit found: List<Measure>) { describe_collection<T>(at, edit found) }
+}
+
+Slice<T: Measured> is Measured {
+  fn describe(at: Position, edit found: List<Measure>) { describe_collection<T>(at, edit found) }
+}
+
+Array<T: Measured, n> is Measured {
   fn describe(at: Position, edit found: List<Measure>) {
-    if T.is_byte {
-      found.push(at.measure(:bytes))
-    } else {
-      found.push(at.measure(:items))
-      T.describe(at.item(), edit found)
-    }
+    describe_collection<T>(at.at_most(n), edit found)
+  }
+}
+
+Set<T: Measured> is Measured {
+  fn describe(at: Position, edit found: List<Measure>) { describe_collection<T>(at, edit found) }
+}
+
+Map<K: Measured, V: Measured> is Measured {
+  fn describe(at: Position, edit found: List<Measure>) {
+    found.push(at.measure(:items))
+    K.describe(at.item().field("key"), edit found)
+    V.describe(at.item().field("value"), edit found)
   }
 }
 
@@ -115,4 +169,18 @@ every Whole is Measured {
     limited = if Self.largest is some(largest) { at.at_most(largest) } else { at }
     found.push(limited.measure(:number))
   }
+}
+
+// These take the same room whatever their value, and don't count anything.
+trait Sizeless {}
+
+Bool is Sizeless
+Char is Sizeless
+F32 is Sizeless
+F64 is Sizeless
+Duration is Sizeless
+Moment is Sizeless
+
+every Sizeless is Measured {
+  fn describe(_at: Position, edit _found: List<Measure>) {}
 }

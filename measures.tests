@@ -39,7 +39,7 @@ data Worded {
   joined: Text where it.size <= 5 and it.is_ascii(),
 }
 
-expect listed<Worded>() == ["characters bytes 40", "joined bytes 5"]
+expect listed<Worded>() == ["characters bytes ?", "joined bytes 5"]
 
 data Sized { size: Int, body: Text }
 
@@ -66,3 +66,83 @@ test "a condition that lets a large value through isn't taken for a limit" {
     "inner.body bytes ?",
   ]
 }
+
+type Value = List<u8> where it.size <= 64
+type Operation = put(Key, value: Value) | delete(Key) | flush
+type Priority = low | high
+type Name = distinct Text
+
+data Shapes {
+  end: Key?,
+  operation: Operation,
+  span: (Key, u8),
+  boxed: Box<Key>,
+  shared: Frozen<Key>,
+  name: Name,
+}
+
+test "optionals, variants, tuples and wrappers are looked through" {
+  expect listed<Shapes>() == [
+    "end bytes 256",
+    "operation.put.0 bytes 256",
+    "operation.put.value bytes 64",
+    "operation.delete.0 bytes 256",
+    "span.0 bytes 256",
+    "span.1 number 255",
+    "boxed bytes 256",
+    "shared bytes 256",
+    "name bytes ?",
+  ]
+}
+
+data Collections {
+  digest: [u8; 32],
+  ends: [Key; 2],
+  tags: Set<Key> where it.size <= 4,
+  labels: Map<Key, Text> where it.size <= 3,
+  text: Str,
+  bytes: [u8],
+} where bytes.size <= 9
+
+test "each kind of collection has a count" {
+  expect listed<Collections>() == [
+    "digest bytes 32",
+    "ends items 2",
+    "ends[] bytes 256",
+    "tags items 4",
+    "tags[] bytes 256",
+    "labels items 3",
+    "labels[].key bytes 256",
+    "labels[].value bytes ?",
+    "text bytes ?",
+    "bytes bytes 9",
+  ]
+}
+
+data Flags { is_sync: Bool, priority: Priority, timeout: Duration, sent: Moment, weight: F64 }
+
+expect listed<Flags>().is_empty()
+
+data Chain { key: Key, next: Chain? }
+data Folder { children: List<Folder> where it.size <= 2 }
+type Filter = equals(Key) | negated(Filter)
+data Query { filter: Filter }
+data Move { folder: Folder }
+
+test "a type that holds itself has no limit" {
+  expect listed<Chain>() fails :recursive("")
+  expect listed<Query>() fails :recursive("filter")
+  expect listed<Move>() fails :recursive("folder")
+}
+
+data Smuggler { key: Key, extra: Text = "" }
+Smuggler is Measured { skip extra }
+
+expect listed<Smuggler>() fails :skipped("extra")
+
+// The type's own method has the name of one that counts characters.
+type Spoofed = distinct Text
+fn Spoofed.char_count(self) -> Int { 0 }
+data Spoof { text: Spoofed where it.char_count() <= 5 }
+
+expect listed<Spoof>() == ["text bytes ?"]
