@@ -17,3 +17,6 @@
 - A limit has to be in a `where`, and compare `.size` or a number with a constant that's written out. A limit on `char_count()`, on a sum of sizes or inside a function isn't read, so such a field counts as unlimited.
 - If several limits apply, the tightest counts. An integer of up to 32 bits is also limited by its width.
 - A type that holds itself is refused, and so is one whose line skips a field.
+- Each rate's part of a cost is rounded up to a whole microsecond.
+- A command type is refused if a rate is missing, misspelled, repeated or in the wrong unit, or if its worst case is over 18,000 years or 2^56 bytes or items.
+- The field that contributed most is one of the command's own, with all that's in it added up. The first one wins a tie. It's named even if the fixed cost or the waiting work is larger, unless no field costs anything.

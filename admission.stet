@@ -2,3 +2,53 @@
 // finish too late.
 
 pub module
+
+import ./costs
+import ./measures
+import ./rates
+import ./refusals
+
+pub trait Measured = measures.Measured
+
+pub type Time = costs.Time
+pub type Divisor = costs.Divisor
+pub type Price = costs.Price
+pub type Share = costs.Share
+pub type Projection = costs.Projection
+pub type Basis = rates.Basis
+pub type Rate = rates.Rate
+pub type Problem = refusals.Problem
+pub type Refusal = refusals.Refusal
+
+// Charges time / divided_by for each byte of a text or a list of bytes, or for each one that an
+// integer asks for. So `per_byte("value", 2ms, divided_by: 1 << 20)` is 2 ms a MiB.
+pub fn per_byte(field: Str, time: Time, divided_by: Divisor = 1) -> Rate {
+  Rate { field, basis: :per_byte(Price { time, divided_by }) }
+}
+
+// Charges time / divided_by for each item of a collection, or for each one that an integer asks
+// for.
+pub fn per_item(field: Str, time: Time, divided_by: Divisor = 1) -> Rate {
+  Rate { field, basis: :per_item(Price { time, divided_by }) }
+}
+
+// Says that a field's size adds nothing to the cost.
+pub fn free(field: Str) -> Rate { Rate { field, basis: :free } }
+
+// A command type that has been registered, and the worst case of any command of that type.
+pub type CommandType<Command> { pub readonly name: Text, pub readonly projection: Projection }
+
+// Reads the limits on Command's fields, and works out its worst case: the fixed cost, plus each
+// rate at its field's limit. Every text, collection and integer needs a rate, which may be `free`.
+pub fn register<Command: Measured>(fixed: Time, field_rates: [Rate]) -> CommandType<Command>
+    fails Refusal {
+  name = measures.command_name<Command>
+  projection = {
+    charges = rates.charges_for(measures.measures_of<Command>(), field_rates)
+    costs.project(fixed, charges) else fail Problem.too_large
+  } catch problem {
+    fail Refusal { command: name, problem }
+  }
+
+  CommandType { name, projection }
+}

@@ -1,6 +1,7 @@
 // Reads the sizes that a command type has, and their limits, from the type's declaration.
 
-import type_parts { Array, Limit, Optional, Rule, Slice }
+import type_parts { Array, Limit, Optional, Refused, Rule, Slice }
+import ./refusals { Problem }
 
 // A number is measured by its value, which stands for the bytes or the items that it asks for.
 pub type Unit = bytes | items | number
@@ -8,17 +9,33 @@ pub type Unit = bytes | items | number
 // One size of a command, such as a text's length or a list's count.
 pub data Measure { name: Text, unit: Unit, limit: Size? }
 
-// A part that can't be measured, with its name. A type that holds itself has no largest value, and
-// a skipped field could hide any amount of data.
-pub type Unmeasurable = recursive(Text) | skipped(Text)
+// The command's own field that this size is in.
+pub fn Measure.field(self) -> Str { @name.cut('.').0.cut('[').0 }
+
+// Whether it's the size of a collection's items, and not of a field.
+pub fn Measure.is_item(self) -> Bool { @name.ends_with("[]") }
+
+pub fn Measure.is_inside(self, collection: Measure) -> Bool {
+  @name.starts_with("{collection.name}[]")
+}
 
 // Where the walk through a type has got to, and the tightest limit that it has met for that part.
 data Position { name: Text = "", limit: Size? = none }
 
-// The members are internal, so that no type can misreport its own limits.
+// A type that a command can hold. A record with private fields needs the line
+// `Put is Measured { may read }`. The members are internal, so that no type can misreport its own
+// limits.
 pub trait Measured reads {
   internal const is_byte: Bool = false
-  internal describe(at: Position, edit found: List<Measure>) fails Unmeasurable uses nothing
+  internal const record_name: Str? = none
+  internal describe(at: Position, edit found: List<Measure>) fails Problem uses nothing
+}
+
+// Naming this stops the build unless Command is a record.
+pub const command_name<Command: Measured>: Str = name_of_record<Command>()
+
+fn name_of_record<Command: Measured>() -> Str {
+  Command.record_name else fail Refused { message: "A command type has to be a record." }
 }
 
 pub fn measures_of<Command: Measured>() -> List<Measure> {
@@ -71,9 +88,11 @@ fn upper_limit(rule: Rule, part: Str) -> Int? {
 }
 
 every record of Measured is Measured {
+  record_name = Self.facts.name
+
   fn describe(at: Position, edit found: List<Measure>) {
-    if Self.facts.nests { fail Unmeasurable.recursive(at.name) }
-    if Self.facts.skipped.first() is some(name) { fail Unmeasurable.skipped(at.field(name).name) }
+    if Self.facts.nests { fail Problem.recursive(at.name) }
+    if Self.facts.skipped.first() is some(name) { fail Problem.skipped(at.field(name).name) }
     for part<F> in Self {
       name = part_name(part.name, part.index)
       field = at.field(name).limited_by(part.name, Self.facts.rules, Self.facts.limits)
@@ -84,7 +103,7 @@ every record of Measured is Measured {
 
 every wrapper of Measured is Measured {
   fn describe(at: Position, edit found: List<Measure>) {
-    if Self.facts.nests { fail Unmeasurable.recursive(at.name) }
+    if Self.facts.nests { fail Problem.recursive(at.name) }
     for _<F> in Self {
       F.describe(at.limited_by("", Self.facts.rules, Self.facts.limits), edit found)
     }
@@ -93,7 +112,7 @@ every wrapper of Measured is Measured {
 
 every variant of Measured is Measured {
   fn describe(at: Position, edit found: List<Measure>) {
-    if Self.facts.nests { fail Unmeasurable.recursive(at.name) }
+    if Self.facts.nests { fail Problem.recursive(at.name) }
     for case in Self {
       for part<F> in case {
         F.describe(at.field(case.name).field(part_name(part.name, part.index)), edit found)

@@ -1,0 +1,80 @@
+// Matches an operator's rates to a command type's sizes.
+
+must only panic explicitly
+
+import ./costs { Charge, Price }
+import ./measures { Measure }
+import ./refusals { Problem }
+
+pub type Basis = per_byte(Price) | per_item(Price) | free
+
+// What one size of a command costs.
+pub data Rate { field: Text, basis: Basis }
+
+// A text or a collection always needs a limit. A number takes the same room whatever its value, so
+// it only needs one if it's charged for.
+pub spec fn lacks_limit(measure: Measure, rates: [Rate]) -> Bool {
+  measure.limit is none
+    and (measure.unit is not :number
+      or any rate in rates { rate.field == measure.name and rate.basis is not :free })
+}
+
+// Returns a charge for each size that isn't free, in the order of the type's fields.
+pub fn charges_for(measures: [Measure], rates: [Rate]) -> List<Charge> fails Problem {
+  claim (fails :unbounded(_)) == any measure in measures { lacks_limit(measure, rates) }
+
+  check_limits(measures, rates)
+  check_names(measures, rates.map(rate => rate.field))
+  var charges = List<Charge>()
+  for measure in measures {
+    price = price_for(measure, rates) else continue
+    max_size = total_limit(measure, measures) else fail Problem.too_large
+    charges.push(Charge { field: measure.field(), price, max_size })
+  }
+
+  charges
+}
+
+fn check_limits(measures: [Measure], rates: [Rate]) {
+  for measure in measures {
+    is_charged = rates.any(rate => rate.field == measure.name and rate.basis is not :free)
+    if measure.limit is none and (measure.unit is not :number or is_charged) {
+      fail Problem.unbounded(measure.name)
+    }
+  }
+}
+
+fn check_names(measures: [Measure], names: [Text]) {
+  for at, name in names {
+    if not measures.any(measure => measure.name == name) { fail Problem.unknown_field(name) }
+    if names[..at].has(name) { fail Problem.repeated(name) }
+  }
+}
+
+// Returns none if the size is free. A forgotten field mustn't be, but a collection's items can go
+// without a rate of their own, since the collection has one.
+fn price_for(measure: Measure, rates: [Rate]) -> Price? {
+  rate = rates.first_where(each_rate => each_rate.field == measure.name) else {
+    if measure.is_item() { return none }
+    fail Problem.missing_rate(measure.name)
+  }
+
+  match (rate.basis, measure.unit) {
+    (:free, _) => none
+    (:per_byte(price), :bytes | :number) | (:per_item(price), :items | :number) => price
+    (:per_byte(_), :items) | (:per_item(_), :bytes) => fail Problem.wrong_unit(measure.name)
+  }
+}
+
+// The most that a size can come to over a whole command, with every collection around it full.
+// Returns none if that overflows.
+fn total_limit(measure: Measure, measures: [Measure]) -> Size? {
+  var total: Size = measure.limit else panic("a charged size has a limit")
+  for collection in measures {
+    if not measure.is_inside(collection) { continue }
+    count = collection.limit else panic("a collection has a limit")
+    total = try Size.of(try total.checked_mul(count))
+  }
+
+  total
+}

@@ -1,0 +1,32 @@
+// Why a command type can't be registered.
+
+// Each Text names a field, such as "payload", or something in one, such as "entries[].key".
+pub type Problem =
+  | unbounded(Text)
+  | recursive(Text)
+  | skipped(Text)
+  | missing_rate(Text)
+  | unknown_field(Text)
+  | repeated(Text)
+  | wrong_unit(Text)
+  | too_large
+
+pub data Refusal { command: Text, problem: Problem }
+
+Refusal is Shown {
+  fn text(self) -> Text {
+    reason = match @problem {
+      :unbounded(name) => "{name} has no upper limit"
+      :recursive("") => "it holds itself, so it has no upper limit"
+      :recursive(name) => "{name} holds itself, so it has no upper limit"
+      :skipped(name) => "{name} is skipped, so its limit can't be read"
+      :missing_rate(name) => "{name} has no rate, and isn't marked as free"
+      :unknown_field(name) => "it has no text, collection or integer named {name}"
+      :repeated(name) => "{name} is listed more than once"
+      :wrong_unit(name) => "the rate for {name} mixes up bytes and items"
+      :too_large => "its worst case is too large to count"
+    }
+
+    "{@command} can't be registered: {reason}"
+  }
+}

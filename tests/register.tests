@@ -1,0 +1,82 @@
+import admission { Measured, Problem, Rate, Refusal, Share, free, per_byte, per_item, register }
+import ./commands { Key, MultiGet, Ping, Put, Scan, mib }
+
+fn problem<Command: Measured>(rates: [Rate]) -> Problem? {
+  _ = register<Command>(1ms, rates) catch refusal { return refusal.problem }
+  none
+}
+
+test "a projection is the fixed cost plus each rate at its field's limit" {
+  expect commands.put_type().name == "Put"
+  expect commands.put_type().projection.cost == 8200us
+  expect commands.multi_get_type().projection.cost == 5228us
+  expect commands.scan_type().projection.cost == 41ms
+  expect register<Ping>(3us, []).projection.cost == 3us
+}
+
+data Extent { offset: u64, length: Int where it <= mib }
+data File { name: Key, extents: List<Extent> where it.size <= 8 }
+data Read { files: List<File> where it.size <= 3, files_note: Key }
+
+test "a size inside collections is charged for every item of each" {
+  read_type = register<Read>(0s, [
+    per_item("files", 100us),
+    free("files[].name"),
+    per_item("files[].extents", 10us),
+    free("files[].extents[].offset"),
+    per_byte("files[].extents[].length", 1ms, divided_by: mib),
+    per_byte("files_note", 1us),
+  ])
+
+  expect read_type.projection.heaviest == Share { field: "files", cost: 300us + 240us + 24ms }
+  expect read_type.projection.cost == 300us + 240us + 24ms + 256us
+}
+
+data Append { payload: List<u8> }
+data LongKeys { keys: List<Text> where it.size <= 500 }
+data Nested { appends: List<Append> where it.size <= 2 }
+data Counted { rows: Int }
+data Chain { next: Chain? }
+
+test "a field with no upper limit is refused, whatever its rate" {
+  expect problem<Append>([per_byte("payload", 1us)]) == :unbounded("payload")
+  expect problem<Append>([free("payload")]) == :unbounded("payload")
+  expect problem<Append>([]) == :unbounded("payload")
+  expect problem<LongKeys>([per_item("keys", 1us)]) == :unbounded("keys[]")
+  expect problem<Nested>([per_item("appends", 1us)]) == :unbounded("appends[].payload")
+  expect problem<Chain>([]) == :recursive("")
+}
+
+test "a number needs a limit only if it's charged for" {
+  expect problem<Counted>([per_item("rows", 1us)]) == :unbounded("rows")
+  expect problem<Counted>([free("rows")]) is none
+}
+
+test "a slip in the rates is refused, and doesn't make a field free" {
+  key = free("key")
+  expect problem<Put>([key]) == :missing_rate("value")
+  expect problem<Put>([key, per_byte("vaule", 1us)]) == :unknown_field("vaule")
+  expect problem<Put>([key, free("value"), per_byte("value", 1us)]) == :repeated("value")
+  expect problem<Put>([key, per_item("value", 1us)]) == :wrong_unit("value")
+  expect problem<MultiGet>([per_byte("keys", 1us)]) == :wrong_unit("keys")
+  expect problem<MultiGet>([per_byte("keys[]", 1us)]) == :missing_rate("keys")
+  expect problem<MultiGet>([per_item("keys", 1us)]) is none
+  expect problem<Scan>([free("start"), free("is_reversed")]) == :unknown_field("is_reversed")
+}
+
+type Huge = Text where it.size <= 1 << 40
+data Vast { blobs: List<Huge> where it.size <= 1 << 40 }
+
+test "a worst case that's too large to count is refused" {
+  expect problem<Vast>([free("blobs"), per_byte("blobs[]", 1us)]) == :too_large
+  expect problem<Vast>([per_item("blobs", 1h)]) == :too_large
+  expect problem<Vast>([per_item("blobs", 1us)]) is none
+}
+
+expect register<commands.Private>(0s, [per_byte("token", 1us)]).projection.cost == 256us
+
+test "a refusal says which type and field it's about" {
+  refusal = Refusal { command: "Append", problem: :unbounded("payload") }
+  expect register<Append>(1ms, []) fails Refusal { command: "Append", .. }
+  expect "{refusal}" == "Append can't be registered: payload has no upper limit"
+}
