@@ -4,6 +4,7 @@
 pub module
 
 import ./costs
+import ./gate
 import ./measures
 import ./rates
 import ./refusals
@@ -19,6 +20,10 @@ pub type Basis = rates.Basis
 pub type Rate = rates.Rate
 pub type Problem = refusals.Problem
 pub type Refusal = refusals.Refusal
+pub type Gate<Id> = gate.Gate<Id>
+pub type Late = gate.Late
+pub type Rejection = gate.Rejection
+pub type NotOutstanding = gate.NotOutstanding
 
 // Charges time / divided_by for each byte of a text or a list of bytes, or for each one that an
 // integer asks for. So `per_byte("value", 2ms, divided_by: 1 << 20)` is 2 ms a MiB.
@@ -36,7 +41,7 @@ pub fn per_item(field: Str, time: Time, divided_by: Divisor = 1) -> Rate {
 pub fn free(field: Str) -> Rate { Rate { field, basis: :free } }
 
 // A command type that has been registered, and the worst case of any command of that type.
-pub type CommandType<Command> { pub readonly name: Text, pub readonly projection: Projection }
+pub type CommandType<Command> { pub readonly projection: Projection }
 
 // Reads the limits on Command's fields, and works out its worst case: the fixed cost, plus each
 // rate at its field's limit. Every text, collection and integer needs a rate, which may be `free`.
@@ -45,10 +50,10 @@ pub fn register<Command: Measured>(fixed: Time, field_rates: [Rate]) -> CommandT
   name = measures.command_name<Command>
   projection = {
     charges = rates.charges_for(measures.measures_of<Command>(), field_rates)
-    costs.project(fixed, charges) else fail Problem.too_large
+    costs.project(name, fixed, charges) else fail Problem.too_large
   } catch problem {
     fail Refusal { command: name, problem }
   }
 
-  CommandType { name, projection }
+  CommandType { projection }
 }

@@ -17,8 +17,13 @@ pub data Charge { field: Text, price: Price, max_size: Int where it >= 0 }
 // A field, and the most that it can add to a command's cost.
 pub data Share { field: Text, cost: Time }
 
-// A command type's worst case.
-pub data Projection { cost: Time, heaviest: Share? }
+// A command type's worst case. The fields are readonly, so that no caller can make up a cheaper
+// one.
+pub type Projection {
+  pub readonly command: Text,
+  pub readonly cost: Time,
+  pub readonly heaviest: Share?,
+}
 
 // In microseconds, rounded up.
 pub spec fn price_of(price: Price, size: Int) -> Int {
@@ -62,14 +67,19 @@ fn add_price(so_far: Time, price: Price, size: Int) -> Time? {
 }
 
 // Returns none if the worst case is too long for a Time.
-pub fn project(fixed: Time, charges: [Charge]) -> Projection? {
+pub fn project(command: Str, fixed: Time, charges: [Charge]) -> Projection? {
   claim (result is none) == (worst_cost(fixed, charges) > longest_time.micros())
   claim if result is some(projection) { projection.cost.micros() == worst_cost(fixed, charges) }
   claim if result is some(projection) { is_heaviest(projection.heaviest, charges) }
 
   var cost: Time = fixed
-  for charge in charges { cost = try add_price(cost, charge.price, charge.max_size) }
-  Projection { cost, heaviest: heaviest_field(charges) }
+  for done, charge in charges {
+    invariant cost.micros() == worst_cost(fixed, charges[..done])
+
+    cost = try add_price(cost, charge.price, charge.max_size)
+  }
+
+  Projection { command, cost, heaviest: heaviest_field(charges) }
 }
 
 fn share_of(field: Str, charges: [Charge]) -> Share {

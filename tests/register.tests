@@ -7,7 +7,7 @@ fn problem<Command: Measured>(rates: [Rate]) -> Problem? {
 }
 
 test "a projection is the fixed cost plus each rate at its field's limit" {
-  expect commands.put_type().name == "Put"
+  expect commands.put_type().projection.command == "Put"
   expect commands.put_type().projection.cost == 8200us
   expect commands.multi_get_type().projection.cost == 5228us
   expect commands.scan_type().projection.cost == 41ms
