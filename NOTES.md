@@ -20,3 +20,5 @@
 - Each rate's part of a cost is rounded up to a whole microsecond.
 - A command type is refused if a rate is missing, misspelled, repeated or in the wrong unit, or if its worst case is over 18,000 years or 2^56 bytes or items.
 - The field that contributed most is one of the command's own, with all that's in it added up. The first one wins a tie. It's named even if the fixed cost or the waiting work is larger, unless no field costs anything.
+- An integer that's charged for and is negative counts as zero, so -1 can't stand for "no limit".
+- A variant is projected as all of its cases together, which can be more than any one value costs.

@@ -57,3 +57,11 @@ pub fn register<Command: Measured>(fixed: Time, field_rates: [Rate]) -> CommandT
 
   CommandType { projection }
 }
+
+// Returns what one command costs by the same rates, for comparing them with the times that you
+// measure. It's none if that's too much to count, which can't happen within the type's limits.
+pub fn CommandType.cost_of<Command: Measured>(self, command: Command) -> Time? {
+  var sizes = List<Size>()
+  for charge in @projection.charges { sizes.push(try measures.size_in(command, charge.route)) }
+  @projection.cost_at(sizes)
+}

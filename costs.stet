@@ -2,6 +2,8 @@
 
 must only panic explicitly
 
+import ./measures { Route }
+
 // Half of a Duration's range, which is about 18,000 years, so that adding two is always exact.
 pub const longest_time = 576_460_752_303_423_488us
 
@@ -12,7 +14,7 @@ pub type Divisor = Int where it >= 1
 pub data Price { time: Time, divided_by: Divisor }
 
 // A size that's charged for. `field` is the command's own field that it's in.
-pub data Charge { field: Text, price: Price, max_size: Int where it >= 0 }
+pub data Charge { field: Text, route: Route, price: Price, max_size: Size }
 
 // A field, and the most that it can add to a command's cost.
 pub data Share { field: Text, cost: Time }
@@ -23,7 +25,11 @@ pub type Projection {
   pub readonly command: Text,
   pub readonly cost: Time,
   pub readonly heaviest: Share?,
+  fixed: Time,
+  internal readonly charges: List<Charge>,
 }
+  claim @cost.micros() == worst_cost(@fixed, @charges)
+  claim is_heaviest(@heaviest, @charges)
 
 // In microseconds, rounded up.
 pub spec fn price_of(price: Price, size: Int) -> Int {
@@ -69,8 +75,9 @@ fn add_price(so_far: Time, price: Price, size: Int) -> Time? {
 // Returns none if the worst case is too long for a Time.
 pub fn project(command: Str, fixed: Time, charges: [Charge]) -> Projection? {
   claim (result is none) == (worst_cost(fixed, charges) > longest_time.micros())
-  claim if result is some(projection) { projection.cost.micros() == worst_cost(fixed, charges) }
-  claim if result is some(projection) { is_heaviest(projection.heaviest, charges) }
+  claim if result is some(projection) {
+    projection.fixed == fixed and projection.charges == charges
+  }
 
   var cost: Time = fixed
   for done, charge in charges {
@@ -79,7 +86,36 @@ pub fn project(command: Str, fixed: Time, charges: [Charge]) -> Projection? {
     cost = try add_price(cost, charge.price, charge.max_size)
   }
 
-  Projection { command, cost, heaviest: heaviest_field(charges) }
+  Projection { command, cost, heaviest: heaviest_field(charges), fixed, charges }
+}
+
+// Returns what a command costs, given its size for each charge, or none if that's too long for a
+// Time.
+internal fn Projection.cost_at(self, sizes: [Size]) -> Time? {
+  require sizes.size == @charges.size
+
+  spec fits = every at, charge in @charges { sizes[at] <= charge.max_size }
+
+  claim if fits { result is some(cost) and cost <= @cost }
+  claim if result is some(cost) {
+    cost.micros()
+      == @fixed.micros()
+        + range_list(0, sizes.size).sum(at => price_of(@charges[at].price, sizes[at]))
+  }
+
+  var total: Time = @fixed
+  for at, charge in @charges {
+    invariant if fits { total.micros() <= worst_cost(@fixed, @charges[..at]) }
+
+    proof more_never_costs_less(charge.price, sizes[at], charge.max_size)
+    total = try add_price(total, charge.price, sizes[at])
+  }
+
+  total
+}
+
+proof fn more_never_costs_less(price: Price, size: Int, larger: Int) {
+  claim if 0 <= size <= larger { price_of(price, size) <= price_of(price, larger) }
 }
 
 fn share_of(field: Str, charges: [Charge]) -> Share {

@@ -1,4 +1,5 @@
-// Reads the sizes that a command type has, and their limits, from the type's declaration.
+// Reads the sizes that a command type has, and their limits, from the type's declaration. It also
+// finds what each size comes to in one command.
 
 import type_parts { Array, Limit, Optional, Refused, Rule, Slice }
 import ./refusals { Problem }
@@ -6,8 +7,12 @@ import ./refusals { Problem }
 // A number is measured by its value, which stands for the bytes or the items that it asks for.
 pub type Unit = bytes | items | number
 
+// Leads from a command to one of its sizes. Each step is the index of a field, a case or a case's
+// value. In a collection it's 0 for the items or a Map's keys, and 1 for a Map's values.
+pub type Route = List<Int>
+
 // One size of a command, such as a text's length or a list's count.
-pub data Measure { name: Text, unit: Unit, limit: Size? }
+pub data Measure { name: Text, route: Route, unit: Unit, limit: Size? }
 
 // The command's own field that this size is in.
 pub fn Measure.field(self) -> Str { @name.cut('.').0.cut('[').0 }
@@ -20,7 +25,7 @@ pub fn Measure.is_inside(self, collection: Measure) -> Bool {
 }
 
 // Where the walk through a type has got to, and the tightest limit that it has met for that part.
-data Position { name: Text = "", limit: Size? = none }
+data Position { name: Text = "", route: Route = [], limit: Size? = none }
 
 // A type that a command can hold. A record with private fields needs the line
 // `Put is Measured { may read }`. The members are internal, so that no type can misreport its own
@@ -29,7 +34,13 @@ pub trait Measured reads {
   internal const is_byte: Bool = false
   internal const record_name: Str? = none
   internal describe(at: Position, edit found: List<Measure>) fails Problem uses nothing
+
+  // Adds up the size that the route leads to, over every item of the collections on the way.
+  // Returns none if that's too large for a Size.
+  internal size_at(self, route: [Int]) -> Size? uses nothing
 }
+
+pub fn size_in(command: any Measured, route: [Int]) -> Size? { command.size_at(route) }
 
 // Naming this stops the build unless Command is a record.
 pub const command_name<Command: Measured>: Str = name_of_record<Command>()
@@ -44,21 +55,28 @@ pub fn measures_of<Command: Measured>() -> List<Measure> {
   found
 }
 
-fn Position.measure(self, unit: Unit) -> Measure { Measure { name: @name, unit, limit: @limit } }
-
-fn Position.field(self, name: Str) -> Position {
-  Position { name: if @name.is_empty() { name } else { "{@name}.{name}" } }
+fn Position.measure(self, unit: Unit) -> Measure {
+  Measure { name: @name, route: @route, unit, limit: @limit }
 }
 
-fn Position.item(self) -> Position { Position { name: "{@name}[]" } }
+fn Position.name_of(self, field: Str) -> Text {
+  if @name.is_empty() { field } else { "{@name}.{field}" }
+}
 
-// A tuple's parts, and a case's values, may have only a position.
-fn part_name(name: Str, index: Int) -> Text {
-  if name.is_empty() { "{index}" } else { name }
+// A tuple's parts, and a case's values, may have only an index.
+fn Position.part(self, name: Str, index: Int) -> Position {
+  Position {
+    name: @name_of(if name.is_empty() { "{index}" } else { name }),
+    route: @route + [index],
+  }
+}
+
+fn Position.item(self, suffix: Str = "", index: Int = 0) -> Position {
+  Position { name: "{@name}[]{suffix}", route: @route + [index] }
 }
 
 // A negative number asks for nothing, so a limit below zero is the same as zero.
-fn Position.at_most(self, limit: Int) -> Position {
+fn Position.at_most(take self, limit: Int) -> Position {
   // No text or collection can be larger than a Size, so a limit past that limits nothing.
   size = Size.of(max(limit, 0)) else return self
   Position { ..self, limit: min(size, @limit else size) }
@@ -92,12 +110,20 @@ every record of Measured is Measured {
 
   fn describe(at: Position, edit found: List<Measure>) {
     if Self.facts.nests { fail Problem.recursive(at.name) }
-    if Self.facts.skipped.first() is some(name) { fail Problem.skipped(at.field(name).name) }
+    if Self.facts.skipped.first() is some(name) { fail Problem.skipped(at.name_of(name)) }
     for part<F> in Self {
-      name = part_name(part.name, part.index)
-      field = at.field(name).limited_by(part.name, Self.facts.rules, Self.facts.limits)
+      field =
+        at.part(part.name, part.index).limited_by(part.name, Self.facts.rules, Self.facts.limits)
       F.describe(field, edit found)
     }
+  }
+
+  fn size_at(self, route: [Int]) -> Size? {
+    for part in Self {
+      if part.index == route[0] { return self[part].size_at(route[1..]) }
+    }
+
+    panic("a route leads to a field")
   }
 }
 
@@ -108,6 +134,11 @@ every wrapper of Measured is Measured {
       F.describe(at.limited_by("", Self.facts.rules, Self.facts.limits), edit found)
     }
   }
+
+  fn size_at(self, route: [Int]) -> Size? {
+    for part in Self { return self[part].size_at(route) }
+    panic("a wrapper has a part")
+  }
 }
 
 every variant of Measured is Measured {
@@ -115,22 +146,44 @@ every variant of Measured is Measured {
     if Self.facts.nests { fail Problem.recursive(at.name) }
     for case in Self {
       for part<F> in case {
-        F.describe(at.field(case.name).field(part_name(part.name, part.index)), edit found)
+        F.describe(at.part(case.name, case.index).part(part.name, part.index), edit found)
       }
     }
+  }
+
+  fn size_at(self, route: [Int]) -> Size? {
+    match self {
+      for case(values) => {
+        for part in case {
+          if case.index == route[0] and part.index == route[1] {
+            return values[part].size_at(route[2..])
+          }
+        }
+      }
+    }
+
+    0  // The size is in another case.
   }
 }
 
 Optional<T: Measured> is Measured {
   fn describe(at: Position, edit found: List<Measure>) { T.describe(at, edit found) }
+
+  fn size_at(self, route: [Int]) -> Size? {
+    if self is some(value) { value.size_at(route) } else { 0 }
+  }
 }
 
 Text is Measured {
   fn describe(at: Position, edit found: List<Measure>) { found.push(at.measure(:bytes)) }
+
+  fn size_at(self, _route: [Int]) -> Size? { @size }
 }
 
 Str is Measured {
   fn describe(at: Position, edit found: List<Measure>) { found.push(at.measure(:bytes)) }
+
+  fn size_at(self, _route: [Int]) -> Size? { @size }
 }
 
 fn describe_collection<Item: Measured>(at: Position, edit found: List<Measure>) {
@@ -142,44 +195,110 @@ fn describe_collection<Item: Measured>(at: Position, edit found: List<Measure>) 
   }
 }
 
+fn size_in_items(items: [any Measured], route: [Int]) -> Size? {
+  if route.is_empty() { return items.size }
+  total(items.map(item => item.size_at(route[1..])))
+}
+
+fn total(sizes: [Size?]) -> Size? {
+  var sum: Size = 0
+  for size in sizes { sum = try Size.of(sum + try size) }
+  sum
+}
+
 List<T: Measured> is Measured {
   fn describe(at: Position, edit found: List<Measure>) { describe_collection<T>(at, edit found) }
+
+  fn size_at(self, route: [Int]) -> Size? { size_in_items(self, route) }
 }
 
 Slice<T: Measured> is Measured {
   fn describe(at: Position, edit found: List<Measure>) { describe_collection<T>(at, edit found) }
+
+  fn size_at(self, route: [Int]) -> Size? { size_in_items(self, route) }
 }
 
 Array<T: Measured, n> is Measured {
   fn describe(at: Position, edit found: List<Measure>) {
     describe_collection<T>(at.at_most(n), edit found)
   }
+
+  fn size_at(self, route: [Int]) -> Size? { size_in_items(self, route) }
 }
 
 Set<T: Measured> is Measured {
   fn describe(at: Position, edit found: List<Measure>) { describe_collection<T>(at, edit found) }
+
+  fn size_at(self, route: [Int]) -> Size? {
+    if route.is_empty() { return @size }
+    total(@map(item => item.size_at(route[1..])))
+  }
 }
 
 Map<K: Measured, V: Measured> is Measured {
   fn describe(at: Position, edit found: List<Measure>) {
     found.push(at.measure(:items))
-    K.describe(at.item().field("key"), edit found)
-    V.describe(at.item().field("value"), edit found)
+    K.describe(at.item(".key", 0), edit found)
+    V.describe(at.item(".value", 1), edit found)
+  }
+
+  fn size_at(self, route: [Int]) -> Size? {
+    step = route.first() else return @size
+    rest = route[1..]
+    total(@map((key, value) => if step == 0 { key.size_at(rest) } else { value.size_at(rest) }))
   }
 }
 
 // `largest` is none for a type that's as wide as an Int, whose range is no limit in practice.
-trait Whole { const largest: Int? }
+trait Whole {
+  const largest: Int?
+  widened(self) -> i128 uses nothing
+}
 
-u8 is Whole { largest = 0xff }
-u16 is Whole { largest = 0xffff }
-u32 is Whole { largest = 0xffff_ffff }
-u64 is Whole { largest = none }
-i8 is Whole { largest = 0x7f }
-i16 is Whole { largest = 0x7fff }
-i32 is Whole { largest = 0x7fff_ffff }
-Int is Whole { largest = none }
-i128 is Whole { largest = none }
+u8 is Whole {
+  largest = 0xff
+  fn widened(self) -> i128 { self }
+}
+
+u16 is Whole {
+  largest = 0xffff
+  fn widened(self) -> i128 { self }
+}
+
+u32 is Whole {
+  largest = 0xffff_ffff
+  fn widened(self) -> i128 { self }
+}
+
+u64 is Whole {
+  largest = none
+  fn widened(self) -> i128 { self }
+}
+
+i8 is Whole {
+  largest = 0x7f
+  fn widened(self) -> i128 { self }
+}
+
+i16 is Whole {
+  largest = 0x7fff
+  fn widened(self) -> i128 { self }
+}
+
+i32 is Whole {
+  largest = 0x7fff_ffff
+  fn widened(self) -> i128 { self }
+}
+
+Int is Whole {
+  largest = none
+  fn widened(self) -> i128 { self }
+}
+
+i128 is Whole {
+  largest = none
+  fn widened(self) -> i128 { self }
+}
 
 every Whole is Measured {
   is_byte = Self.largest == 0xff
@@ -188,6 +307,8 @@ every Whole is Measured {
     limited = if Self.largest is some(largest) { at.at_most(largest) } else { at }
     found.push(limited.measure(:number))
   }
+
+  fn size_at(self, _route: [Int]) -> Size? { Size.of(max(@widened(), 0)) }
 }
 
 // These take the same room whatever their value, and don't count anything.
@@ -202,4 +323,6 @@ Moment is Sizeless
 
 every Sizeless is Measured {
   fn describe(_at: Position, edit _found: List<Measure>) {}
+
+  fn size_at(self, _route: [Int]) -> Size? { panic("no route leads to a sizeless part") }
 }

@@ -29,7 +29,7 @@ pub fn charges_for(measures: [Measure], rates: [Rate]) -> List<Charge> fails Pro
   for measure in measures {
     price = price_for(measure, rates) else continue
     max_size = total_limit(measure, measures) else fail Problem.too_large
-    charges.push(Charge { field: measure.field(), price, max_size })
+    charges.push(Charge { field: measure.field(), route: measure.route, price, max_size })
   }
 
   charges

@@ -1,0 +1,82 @@
+import admission { CommandType, free, per_byte, per_item, register }
+import ./commands { MultiGet, Put, Scan, mib, multi_get_type, put_type, scan_type }
+
+test "the largest command costs exactly its projection" {
+  key = "k".repeat(256)
+  expect put_type().cost_of(Put { key, value: List.filled(4 * mib, u8(7)) }) == 8200us
+  expect multi_get_type().cost_of(MultiGet { keys: List.filled(500, commands.Key(key)) }) == 5228us
+  expect scan_type().cost_of(Scan { start: key, max_rows: 10_000, is_reversed: true }) == 41ms
+}
+
+// The limits are small, so that generated values often reach them.
+type Word = Text where it.size <= 4
+type Count = Int where it <= 9
+type Operation = put(Word, Word) | scan(rows: Count) | flush
+
+data Mixed {
+  operations: List<Operation> where it.size < 4,
+  grid: List<[Word; 2]>,
+  labels: Map<Word, Word> where it.size <= 2,
+  tags: Set<Word> where it.size <= 2,
+  end: Word?,
+  span: (u8, Box<Word>),
+  id: u64,
+} where grid.size <= 2
+
+fn mixed_type() -> CommandType<Mixed> {
+  register<Mixed>(1000us, [
+    per_item("operations", 2us),
+    per_byte("operations[].put.0", 3us),
+    per_byte("operations[].put.1", 5us),
+    per_item("operations[].scan.rows", 7us),
+    per_item("grid", 11us),
+    per_byte("grid[][]", 13us),
+    per_item("labels", 17us),
+    per_byte("labels[].key", 19us),
+    per_byte("labels[].value", 23us),
+    per_item("tags", 29us),
+    per_byte("tags[]", 31us),
+    per_byte("end", 37us),
+    per_item("span.0", 41us),
+    per_byte("span.1", 43us),
+    free("id"),
+  ])
+}
+
+// The same rates, applied by hand.
+fn plain_micros(command: Mixed) -> Int {
+  var micros = 1000 + 37 * (command.end?.size else 0)
+  micros += 41 * Int(command.span.0) + 43 * command.span.1.size
+  for operation in command.operations {
+    micros += 2 + match operation {
+      :put(key, value) => 3 * key.size + 5 * value.size
+      :scan(rows) => 7 * max(rows, 0)
+      :flush => 0
+    }
+  }
+
+  for row in command.grid { micros += 11 + 13 * (row[0].size + row[1].size) }
+  for key, value in command.labels { micros += 17 + 19 * key.size + 23 * value.size }
+  for tag in command.tags { micros += 29 + 31 * tag.size }
+  micros
+}
+
+test "no value of a type costs more than its projection" (command: Mixed) {
+  command_type = mixed_type()
+  expect command_type.cost_of(command) == plain_micros(command) * 1us
+  expect plain_micros(command) <= command_type.projection.cost.micros()
+}
+
+test "a projection counts every case of a variant, and nothing more" {
+  operations = 3 * (2 + 3 * 4 + 5 * 4 + 7 * 9)
+  collections = 2 * (11 + 13 * 8) + 2 * (17 + 19 * 4 + 23 * 4) + 2 * (29 + 31 * 4)
+  others = 37 * 4 + 41 * 255 + 43 * 4
+  expect mixed_type().projection.cost.micros() == 1000 + operations + collections + others
+}
+
+data Borrowed { key: Str, value: [u8] } where key.size <= 8, value.size <= 8
+
+test "a command may borrow its data" {
+  borrowed = register<Borrowed>(0s, [per_byte("key", 1us), per_byte("value", 10us)])
+  expect borrowed.cost_of(Borrowed { key: "é", value: "abc".bytes }) == 32us
+}
