@@ -22,3 +22,4 @@
 - The field that contributed most is one of the command's own, with all that's in it added up. The first one wins a tie. It's named even if the fixed cost or the waiting work is larger, unless no field costs anything.
 - An integer that's charged for and is negative counts as zero, so -1 can't stand for "no limit".
 - A variant is projected as all of its cases together, which can be more than any one value costs.
+- A cap can only be assumed where there's no limit. It's refused on a field that has one, even if that's only an integer's width.

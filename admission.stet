@@ -3,6 +3,7 @@
 
 pub module
 
+import ./caps
 import ./costs
 import ./gate
 import ./measures
@@ -18,6 +19,7 @@ pub type Share = costs.Share
 pub type Projection = costs.Projection
 pub type Basis = rates.Basis
 pub type Rate = rates.Rate
+pub type Cap = caps.Cap
 pub type Problem = refusals.Problem
 pub type Refusal = refusals.Refusal
 pub type Gate<Id> = gate.Gate<Id>
@@ -47,9 +49,29 @@ pub type CommandType<Command> { pub readonly projection: Projection }
 // rate at its field's limit. Every text, collection and integer needs a rate, which may be `free`.
 pub fn register<Command: Measured>(fixed: Time, field_rates: [Rate]) -> CommandType<Command>
     fails Refusal {
+  command_type<Command>(fixed, field_rates, [])
+}
+
+// Like `register`, but each cap stands in for the limit of a field that has none.
+pub restricted fn register_with_assumed_caps<Command: Measured>(
+  fixed: Time,
+  field_rates: [Rate],
+  assumed: [Cap],
+) -> CommandType<Command> fails Refusal {
+  weakens "Nothing enforces the caps, so a command that's over one can cost more than its projection."
+
+  command_type<Command>(fixed, field_rates, assumed)
+}
+
+fn command_type<Command: Measured>(
+  fixed: Time,
+  field_rates: [Rate],
+  assumed: [Cap],
+) -> CommandType<Command> {
   name = measures.command_name<Command>
   projection = {
-    charges = rates.charges_for(measures.measures_of<Command>(), field_rates)
+    capped = caps.with_caps(measures.measures_of<Command>(), assumed)
+    charges = rates.charges_for(capped, field_rates)
     costs.project(name, fixed, charges) else fail Problem.too_large
   } catch problem {
     fail Refusal { command: name, problem }
@@ -59,7 +81,7 @@ pub fn register<Command: Measured>(fixed: Time, field_rates: [Rate]) -> CommandT
 }
 
 // Returns what one command costs by the same rates, for comparing them with the times that you
-// measure. It's none if that's too much to count, which can't happen within the type's limits.
+// measure. It's none if that's too much to count, which takes a field that's over its assumed cap.
 pub fn CommandType.cost_of<Command: Measured>(self, command: Command) -> Time? {
   var sizes = List<Size>()
   for charge in @projection.charges { sizes.push(try measures.size_in(command, charge.route)) }

@@ -44,7 +44,8 @@ fn check_limits(measures: [Measure], rates: [Rate]) {
   }
 }
 
-fn check_names(measures: [Measure], names: [Text]) {
+// Each name has to be a size's, and be listed once.
+pub fn check_names(measures: [Measure], names: [Text]) {
   for at, name in names {
     if not measures.any(measure => measure.name == name) { fail Problem.unknown_field(name) }
     if names[..at].has(name) { fail Problem.repeated(name) }

@@ -9,6 +9,7 @@ pub type Problem =
   | unknown_field(Text)
   | repeated(Text)
   | wrong_unit(Text)
+  | needless_cap(Text)
   | too_large
 
 pub data Refusal { command: Text, problem: Problem }
@@ -24,6 +25,7 @@ Refusal is Shown {
       :unknown_field(name) => "it has no text, collection or integer named {name}"
       :repeated(name) => "{name} is listed more than once"
       :wrong_unit(name) => "the rate for {name} mixes up bytes and items"
+      :needless_cap(name) => "{name} has a limit of its own, so it can't be given a cap"
       :too_large => "its worst case is too large to count"
     }
 
