@@ -1,4 +1,82 @@
 # admission
 
-A Stet package that keeps a storage service's queue within its latency bound, by rejecting the
-commands that could finish too late.
+A Stet package that keeps a storage service's queue within its latency bound. You declare each command as a record with limits on its fields, and give each field a rate. The gate adds a command's worst-case cost to the work that's waiting, and rejects the command if it could finish too late.
+
+Add it to your project with `stet add PATH/TO/THIS/FOLDER storage/admission`.
+
+```stet
+import storage/admission { Gate, free, per_byte, register }
+
+const mib = 1 << 20
+
+data Put { key: Text where it.size <= 256, payload: List<u8> where it.size <= 4 * mib }
+
+fn main() {
+  // A Put takes 200 us, plus 2 ms for each MiB of payload.
+  put = register<Put>(200us, [free("key"), per_byte("payload", 2ms, divided_by: mib)])
+  var gate = Gate<Int>.new(10ms)
+
+  Console.print("done within {gate.admit(1, put.projection)}")
+  _ = gate.admit(2, put.projection) catch rejection { Console.print("{rejection}") }
+  gate.finish(1)
+}
+```
+```
+done within 8.2ms
+Put would finish in 16.4ms, past the bound of 10ms. It may take 8.2ms, and payload contributes most, with 8ms
+```
+demo/main.stet has more kinds of command. Build it with `stet build demo/main.stet -o tmp/demo`, and run `tmp/demo`.
+
+| Call | What it does |
+|-|-|
+| `register<Put>(fixed, rates)` | Works out a type's worst case, which is its `projection`. It fails with a `Refusal` if a field has no upper limit or no rate. |
+| `put.cost_of(command)` | Says what one command costs by the same rates, so that you can compare them with real times. |
+| `Gate<Id>.new(bound)` | Makes an empty gate, for ids of your own. `gate.queued` is its total. |
+| `gate.admit(id, put.projection)` | Returns how long from now the command is projected to finish. It fails with `:late`, whose `heaviest` is the field that contributed most, or with `:id_in_use`. |
+| `gate.finish(id)` | Takes the command off the total. Call it however the command ended, or its share stays there. |
+| `gate.projected_cost(id)` | Says what an outstanding command adds to the total. |
+
+Rates and bounds are of type `Time`, a Duration that isn't negative. For one that's read from a setting, use `Time.of`.
+
+The gate doesn't hold or run commands, so give `admit` the projection of the one that you queue. To share a gate among tasks, declare `shared port Queue = Gate<Int> { admit, finish }`.
+
+## Limits and rates
+| A field that's | Is limited by | And its rate is |
+|-|-|-|
+| a text, or a collection of `u8` | `where it.size <= n` | `per_byte` or `free` |
+| any other List, slice, array, Set or Map | `where it.size <= n` | `per_item` or `free` |
+| an integer, such as the rows that a scan asks for | `where it <= n`, unless it's free | any of the three, by its value |
+| a Bool, Char, float, Duration or Moment | nothing | left out |
+
+The `where` can be on the field, its type or its record. Optionals, Boxes and Frozens are looked through. A field can also be a record, a tuple or a variant, but not a Decimal or a Deque. A record with private fields needs the line `pub Put is Measured { may read }`.
+
+What's inside a field needs limits and rates too, by names such as `range.start`, `entries[].value`, `labels[].key` for a Map, and `operation.put.0` for a variant. A collection's bare items, such as `keys[]`, can go without a rate.
+
+## Assumed caps
+If a field can't be given a limit, you can assume one:
+```stet
+append = admission.register_with_assumed_caps<Append>(
+  200us,
+  [per_byte("payload", 2ms, divided_by: mib)],
+  [admission.Cap { field: "payload", limit: mib }],
+)
+```
+Nothing enforces the cap, so a command that's over it can cost more than its projection. To ban the call from your program, put this in its package.stet:
+```
+limits src/main.stet
+  nobody may use storage/admission.register_with_assumed_caps
+```
+
+## What's proved
+- A command with an unused id is admitted exactly when the queued total plus its projected cost is within the bound. A rejection changes nothing.
+- The queued total is always the sum of the outstanding commands' projections. Finishing a command takes off its own projection, once, and leaves the others alone. `admit` and `finish` never panic.
+- A projection is the fixed cost plus each rate at its size's limit, rounded up, and sizes within those limits never cost more.
+- A rejection's `heaviest` is a field that contributes at least as much as any other.
+- The check that `register` runs refuses a type as unbounded exactly when a text, a collection or a charged integer was found with no limit. A cap never changes a limit that was found.
+
+The gate's proofs are checked for Int ids.
+
+## What's only tested
+Finding a type's sizes and limits, and a command's own sizes, is only tested. So is the way that `register` joins the steps: matching rates to sizes and sizes to fields, and multiplying a limit by those of the collections around it. Generated commands are compared with costs worked out by hand and with their projection, and the gate is compared with a plain list.
+
+The bound is only as good as your rates, which nothing here can check.
