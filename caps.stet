@@ -15,9 +15,12 @@ pub data Cap { field: Text, limit: Size }
 pub fn with_caps(measures: [Measure], caps: [Cap]) -> List<Measure> fails Problem {
   claim if succeeds {
     result.size == measures.size and every at, measure in measures {
-      if measure.limit is not none or not caps.any(cap => cap.field == measure.name) {
-        result[at] == measure
-      }
+      result[at]
+        == if measure.limit is none {
+          Measure { ..measure, limit: caps.first_where(cap => cap.field == measure.name)?.limit }
+        } else {
+          measure
+        }
     }
   }
 
