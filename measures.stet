@@ -24,8 +24,11 @@ pub fn Measure.is_inside(self, collection: Measure) -> Bool {
   @name.starts_with("{collection.name}[]")
 }
 
+// A limit that rules out some size. Every size meets one of 2^56 or more, so that's no limit.
+type RealLimit = Size where it < 1 << 56
+
 // Where the walk through a type has got to, and the tightest limit that it has met for that part.
-data Position { name: Text = "", route: Route = [], limit: Size? = none }
+data Position { name: Text = "", route: Route = [], limit: RealLimit? = none }
 
 // A type that a command can hold. A record with private fields needs the line
 // `Put is Measured { may read }`. The members are internal, so that no type can misreport its own

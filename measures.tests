@@ -41,6 +41,31 @@ data Worded {
 
 expect listed<Worded>() == ["characters bytes ?", "joined bytes 5"]
 
+data Widest {
+  size: Size,
+  written: Int where it <= 1 << 56,
+  wider: u64 where it <= 1 << 63,
+  text: Text where it.size <= 1 << 56,
+  joined: List<u8> where it.size <= 1 << 56 and it.is_ascii(),
+  deep: Map<Size, (Size?, Box<Size>)>,
+  narrower: Size where it < 1 << 56,
+} where deep.size <= 1 << 56
+
+test "a limit that every size meets is no limit" {
+  expect listed<Widest>() == [
+    "size number ?",
+    "written number ?",
+    "wider number ?",
+    "text bytes ?",
+    "joined bytes ?",
+    "deep items ?",
+    "deep[].key number ?",
+    "deep[].value.0 number ?",
+    "deep[].value.1 number ?",
+    "narrower number {(1 << 56) - 1}",
+  ]
+}
+
 data Sized { size: Int, body: Text }
 
 data Loopholes {
