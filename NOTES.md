@@ -15,6 +15,7 @@
 
 ## Other rules
 - A limit has to be in a `where`, and compare `.size` or a number with a constant that's written out. A limit on `char_count()`, on a sum of sizes or inside a function isn't read, so such a field counts as unlimited.
+- A limit of 2^56 or more is no limit, since every size meets it. So a bare `Size` is treated as a bare `Int` is.
 - If several limits apply, the tightest counts. An integer of up to 32 bits is also limited by its width.
 - A type that holds itself is refused, and so is one whose line skips a field.
 - Each rate's part of a cost is rounded up to a whole microsecond.

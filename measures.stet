@@ -80,8 +80,7 @@ fn Position.item(self, suffix: Str = "", index: Int = 0) -> Position {
 
 // A negative number asks for nothing, so a limit below zero is the same as zero.
 fn Position.at_most(take self, limit: Int) -> Position {
-  // No text or collection can be larger than a Size, so a limit past that limits nothing.
-  size = Size.of(max(limit, 0)) else return self
+  size = RealLimit.of(max(limit, 0)) else return self
   Position { ..self, limit: min(size, @limit else size) }
 }
 
