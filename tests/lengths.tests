@@ -41,3 +41,46 @@ test "a Size in a list needs a limit too" {
   expect cost<Gather>(rates, [Cap { field: "lengths[]", limit: mib }]) == 16_280us
   expect cost<Gather>([each_item]) == 280us
 }
+
+fn refusal<Command: Measured>(rates: [Rate], caps: [Cap] = []) -> Text {
+  registered = cost<Command>(rates, caps) catch refused { return "{refused}" }
+  "it projects {registered}"
+}
+
+data BlockRead { offset: u64, length: u32 where it <= mib and it % 4096 == 0 }
+data IntBlockRead { offset: u64, length: Int where it <= mib and it % 4096 == 0 }
+data SizeBlockRead { offset: u64, length: Size where it <= mib and it % 4096 == 0 }
+
+test "a limit that's joined to another test is refused as unreadable" {
+  unreadable = "length has a condition that couldn't be read"
+  expect refusal<BlockRead>(charged)
+    == "BlockRead can't be registered: {unreadable}. Give the integer's own type a condition"
+      + " that only compares it with a constant that's written out, and put other tests after a"
+      + " comma, as in `type Length = u32 where it <= 65536, it % 4096 == 0`"
+
+  expect refusal<IntBlockRead>(charged).contains(unreadable)
+  expect refusal<SizeBlockRead>(charged).contains(unreadable)
+}
+
+test "a free integer's condition needn't be read" {
+  expect cost<BlockRead>(uncharged) == 200us
+  expect cost<IntBlockRead>(uncharged) == 200us
+  expect cost<SizeBlockRead>(uncharged) == 200us
+}
+
+data JoinedScan { rows: Int, bytes: Int } where rows <= 1000 and bytes <= mib
+data Scan { rows: Int, bytes: Int } where rows <= 1000, bytes <= mib
+
+test "a record's limits are read if a comma is between them" {
+  rates = [per_item("rows", 4us), per_byte("bytes", 2ms, divided_by: mib)]
+  scan = admission.register<Scan>(1ms, rates).projection
+  expect scan.cost == 7ms and scan.heaviest == admission.Share { field: "rows", cost: 4ms }
+  expect refusal<JoinedScan>(rates).contains(": rows has a condition that couldn't be read")
+}
+
+type Length = u32 where it <= mib, it % 4096 == 0
+data WholeBlocks { offset: u64, length: Length }
+data ShortRead { offset: u64, length: u16 }
+
+expect cost<WholeBlocks>(charged) == 2200us
+expect cost<ShortRead>(charged) == 325us
