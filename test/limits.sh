@@ -1,0 +1,102 @@
+#!/usr/bin/env bash
+# A limit on an integer is either counted or refused as unreadable, however it's written. It's never
+# passed over for the integer's width, or reported as missing.
+#
+# A test can't generate types, so this writes a command type for each wording of "at most 100" in
+# each place that a condition can go, with each kind of integer.
+
+set -euo pipefail
+
+integers=(u16 i32 Int Size SafeInt Ascii)
+
+# X is the integer.
+wordings=(
+  'X <= 100'
+  'X < 101 and X % 4 == 0'
+  'X % 4 == 0 and 100 >= X'
+  'X == 0 or X == 100'
+  'not (X > 100)'
+  'X is 0..=100'
+  'X <= computed'
+  'is_small(X)'
+)
+
+# Each has the integer's name in a rate, how the condition names it, and the declarations. N is its
+# type, W is the condition, # numbers the command and "; " ends a line. A collection holds one item.
+places=(
+  'n|it|data C# { n: N where W }'
+  'n|it|type T# = N where W; type U# = T# where it >= 1; data C# { n: U#? }'
+  'n|n|data C# { n: N } where W'
+  'n|@n|data C# { n: N } where W'
+  'n|self.n|data C# { n: N } where W'
+  'n|n|data C# { on: Bool, n: N } where on and (W)'
+  'n|(n else 0)|data C# { n: N? } where W'
+  'n|n.value|data C# { n: Box<N> } where W'
+  'r.n|r.n|data C# { r: Inner<N> } where W'
+  'r.n|it.n|data C# { r: Inner<N> where W }'
+  'r.n|(r?.n else 0)|data C# { r: Inner<N>? } where W'
+  'r.n|r.n|data C# { r: Frozen<Inner<N>> } where W'
+  'r.n|r.value.n|type T# = distinct Valued<N>; data C# { r: T# } where W'
+  'r.size|r.size|data C# { r: Sized<N> } where W'
+  'r.1|r.1|data C# { r: (Bool, N) } where W'
+  'r.scan.0|n|data C# { r: Operation<N> } where r is :scan(n) and (W)'
+  'r[]|n|data C# { r: List<N> where it.size <= 1 and it.all(n => W) }'
+  'r[]|r[0]|data C# { r: [N;1] } where W'
+  'r[].n|x.n|data C# { r: List<Inner<N>> } where r.size <= 1, r.all(x => W)'
+  'r[].value|n|data C# { r: Map<Bool, N> where it.size <= 1 and it.all((_, n) => W) }'
+)
+
+types='' checks='' count=0
+for place in "${places[@]}"; do
+  IFS='|' read -r field name declarations <<< "$place"
+  for wording in "${wordings[@]}"; do
+    for integer in "${integers[@]}"; do
+      count=$((count + 1))
+      text=${declarations//N/$integer}
+      text=${text//W/${wording//X/$name}}
+      text=${text//#/$count}
+      types+=${text//; /$'\n'}$'\n'
+      checks+="  wrong += check<C$count>(\"$field\", \`$text\`)"$'\n'
+    done
+  done
+done
+
+mkdir -p tmp/limits
+trap 'rm -r tmp/limits' EXIT
+cat > tmp/limits/main.stet <<END
+import admission { Measured, Rate, free, per_item, register }
+
+const computed = u8(10.pow(2))
+fn is_small(n: i128) -> Bool { n <= 100 }
+
+data Inner<N> { n: N }
+data Valued<N> { value: Bool, n: N }
+data Sized<N> { size: N }
+type Operation<N> = scan(N) | flush
+
+$types
+fn outcome<Command: Measured>(rate: Rate) -> Text {
+  rates: List<Rate> = if rate.field.contains("[]") { [free("r"), rate] } else { [rate] }
+  command_type = register<Command>(1us, rates) catch refusal { return "{refusal}" }
+  "{command_type.projection.cost.micros()}us"
+}
+
+// Returns 1 if the type is handled wrongly.
+fn check<Command: Measured>(field: Str, declarations: Str) -> Int {
+  charged = outcome<Command>(per_item(field, 1us))
+  uncharged = outcome<Command>(free(field))
+  is_refused = charged.contains(": {field} has a condition that couldn't be read")
+  if (charged == "101us" or is_refused) and uncharged == "1us" { return 0 }
+  Console.print("{declarations}\n  charged: {charged}\n  free: {uncharged}")
+  1
+}
+
+fn main() -> u8 {
+  var wrong = 0
+$checks
+  Console.print("{wrong} of $count command types were handled wrongly")
+  if wrong == 0 { 0 } else { 1 }
+}
+END
+
+stet run tmp/limits/main.stet
