@@ -29,7 +29,7 @@ demo/main.stet has more kinds of command. Build it with `stet build demo/main.st
 
 | Call | What it does |
 |-|-|
-| `register<Put>(fixed, rates)` | Works out a type's worst case, which is its `projection`. It fails with a `Refusal` if a field has no upper limit or no rate. |
+| `register<Put>(fixed, rates)` | Works out a type's worst case, which is its `projection`. It fails with a `Refusal` if a field has no upper limit or no rate, or if its limit can't be read. |
 | `put.cost_of(command)` | Says what one command costs by the same rates, so that you can compare them with real times. |
 | `Gate<Id>.new(bound)` | Makes an empty gate, for ids of your own. `gate.queued` is its total. |
 | `gate.admit(id, put.projection)` | Returns how long from now the command is projected to finish. It fails with `:late`, whose `heaviest` is the field that contributed most, or with `:id_in_use`. |
@@ -48,9 +48,23 @@ The gate doesn't hold or run commands, so give `admit` the projection of the one
 | an integer, such as the rows that a scan asks for | `where it <= n`, unless it's free | any of the three, by its value |
 | a Bool, Char, float, Duration or Moment | nothing | left out |
 
-The `where` can be on the field, its type or its record. Optionals, Boxes and Frozens are looked through. A field can also be a record, a tuple or a variant, but not a Decimal or a Deque. A record with private fields needs the line `pub Put is Measured { may read }`.
+The `where` can be on the field, its type or its record. A limit of 2^56 or more is no limit, so a `Size` needs one just as an `Int` does. Optionals, Boxes and Frozens are looked through. A field can also be a record, a tuple or a variant, but not a Decimal or a Deque. A record with private fields needs the line `pub Put is Measured { may read }`.
 
 What's inside a field needs limits and rates too, by names such as `range.start`, `entries[].value`, `labels[].key` for a Map, and `operation.put.0` for a variant. A collection's bare items, such as `keys[]`, can go without a rate.
+
+## Writing an integer's limit
+An integer's limit is read from a condition that only compares that integer with constants that are written out, such as `1 <= it <= 4 * mib`. Put any other test after a comma, and not after `and`. A field's own `where` takes just one condition, so a read of whole blocks needs a type:
+```stet
+type Length = u32 where it <= mib, it % 4096 == 0
+
+data Read { offset: u64, length: Length }
+data Scan { rows: Int, bytes: Int } where rows <= 1000, bytes <= mib
+```
+**If any other condition mentions an integer that's charged for, the integer also needs a limit that can be read.** Otherwise the type is refused as `:unreadable`, even if the condition turns out to be no limit. Neither the integer's width nor a cap will do instead.
+
+A condition mentions an integer if it names it, as `rows <= 1000 and bytes <= mib` and `range.length <= mib` do. It also does if it uses something that holds the integer, as `is_valid(range)` and `lengths.all(n => n <= mib)` do, unless that's only for a collection's `size` or `is_empty()`.
+
+An integer of up to 32 bits that no such condition mentions is limited by its width.
 
 ## Assumed caps
 If a field can't be given a limit, you can assume one:
@@ -72,11 +86,11 @@ limits src/main.stet
 - The queued total is always the sum of the outstanding commands' projections. Finishing a command takes off its own projection, once, and leaves the others alone. `admit` and `finish` never panic.
 - A projection is the fixed cost plus each rate at its size's limit, rounded up, and sizes within those limits never cost more.
 - A rejection's `heaviest` is a field that contributes at least as much as any other.
-- The check that `register` runs refuses a type as unbounded exactly when a text, a collection or a charged integer was found with no limit. A cap never changes a limit that was found.
+- The check that `register` runs refuses a type as unbounded exactly when a text, a collection or a charged integer was found with no limit, leaving aside a charged integer that was found to be unreadable. Failing that, it refuses the type as unreadable exactly when there's such an integer. A cap never changes a limit that was found.
 
 The gate's proofs are checked for Int ids.
 
 ## What's only tested
-Finding a type's sizes and limits, and a command's own sizes, is only tested. So is the way that `register` joins the steps: matching rates to sizes and sizes to fields, and multiplying a limit by those of the collections around it. Generated commands are compared with costs worked out by hand and with their projection, and the gate is compared with a plain list.
+Finding a type's sizes and limits, which integers are unreadable, and a command's own sizes, is only tested. So is the way that `register` joins the steps: matching rates to sizes and sizes to fields, and multiplying a limit by those of the collections around it. Generated commands are compared with costs worked out by hand and with their projection, and the gate is compared with a plain list. test/limits.sh writes an integer's limit in many ways and places, and checks that each is either counted or refused.
 
 The bound is only as good as your rates, which nothing here can check.

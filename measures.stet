@@ -2,6 +2,7 @@
 // finds what each size comes to in one command.
 
 import type_parts { Array, Limit, Optional, Refused, Rule, Slice }
+import ./mentions { Mention }
 import ./refusals { Problem }
 
 // A number is measured by its value, which stands for the bytes or the items that it asks for.
@@ -11,8 +12,9 @@ pub type Unit = bytes | items | number
 // value. In a collection it's 0 for the items or a Map's keys, and 1 for a Map's values.
 pub type Route = List<Int>
 
-// One size of a command, such as a text's length or a list's count.
-pub data Measure { name: Text, route: Route, unit: Unit, limit: Size? }
+// One size of a command, such as a text's length or a list's count. An integer is unreadable if
+// a condition that can't be read might limit it, and its author gave it no limit that can be.
+pub data Measure { name: Text, route: Route, unit: Unit, limit: Size?, is_unreadable: Bool = false }
 
 // The command's own field that this size is in.
 pub fn Measure.field(self) -> Str { @name.cut('.').0.cut('[').0 }
@@ -28,7 +30,13 @@ pub fn Measure.is_inside(self, collection: Measure) -> Bool {
 type RealLimit = Size where it < 1 << 56
 
 // Where the walk through a type has got to, and the tightest limit that it has met for that part.
-data Position { name: Text = "", route: Route = [], limit: RealLimit? = none }
+// `unread` has what's named, at or inside that part, by conditions that couldn't be read.
+data Position {
+  name: Text = "",
+  route: Route = [],
+  limit: RealLimit? = none,
+  unread: List<Mention> = [],
+}
 
 // A type that a command can hold. A record with private fields needs the line
 // `Put is Measured { may read }`. The members are internal, so that no type can misreport its own
@@ -62,20 +70,36 @@ fn Position.measure(self, unit: Unit) -> Measure {
   Measure { name: @name, route: @route, unit, limit: @limit }
 }
 
+// `largest` is the most that the integer's width allows, if that limits it.
+fn Position.integer(self, largest: Int?) -> Measure {
+  limited = if largest is some(width) { @at_most(width) } else { self }
+  Measure { ..limited.measure(:number), is_unreadable: @limit is none and not @unread.is_empty() }
+}
+
 fn Position.name_of(self, field: Str) -> Text {
   if @name.is_empty() { field } else { "{@name}.{field}" }
 }
 
 // A tuple's parts, and a case's values, may have only an index.
+fn part_name(name: Str, index: Int) -> Text {
+  if name.is_empty() { "{index}" } else { name }
+}
+
 fn Position.part(self, name: Str, index: Int) -> Position {
-  Position {
-    name: @name_of(if name.is_empty() { "{index}" } else { name }),
-    route: @route + [index],
-  }
+  step = part_name(name, index)
+  Position { name: @name_of(step), route: @route + [index], unread: mentions.inside(@unread, step) }
+}
+
+fn Position.with_fields(self, fields: [Text]) -> Position {
+  Position { ..self, unread: mentions.among(@unread, fields) }
 }
 
 fn Position.item(self, suffix: Str = "", index: Int = 0) -> Position {
-  Position { name: "{@name}[]{suffix}", route: @route + [index] }
+  Position {
+    name: "{@name}[]{suffix}",
+    route: @route + [index],
+    unread: mentions.of_items(@unread),
+  }
 }
 
 // A negative number asks for nothing, so a limit below zero is the same as zero.
@@ -85,11 +109,15 @@ fn Position.at_most(take self, limit: Int) -> Position {
 }
 
 // Applies what a type's `where` says of one part. `rules` has the conditions that are only a range,
-// and `limits` also has a size's limit that's joined to another test by `and`.
+// and `limits` also has a size's limit that's joined to another test by `and`. It has none for an
+// integer, so any condition but a number's range is kept as unread.
 fn Position.limited_by(self, part: Str, rules: [Rule], limits: [Limit]) -> Position {
   var at = self
   for rule in rules {
     if upper_limit(rule, part) is some(limit) { at = at.at_most(limit) }
+    if rule.range?.unit != :number {
+      at.unread += mentions.mentions_of(if part.is_empty() { "it" } else { part }, rule.source)
+    }
   }
 
   for limit in limits {
@@ -113,9 +141,12 @@ every record of Measured is Measured {
   fn describe(at: Position, edit found: List<Measure>) {
     if Self.facts.nests { fail Problem.recursive(at.name) }
     if Self.facts.skipped.first() is some(name) { fail Problem.skipped(at.name_of(name)) }
+    var fields = List<Text>()
+    for part in Self { fields.push(part_name(part.name, part.index)) }
+    whole = at.with_fields(fields)
     for part<F> in Self {
       field =
-        at.part(part.name, part.index).limited_by(part.name, Self.facts.rules, Self.facts.limits)
+        whole.part(part.name, part.index).limited_by(part.name, Self.facts.rules, Self.facts.limits)
       F.describe(field, edit found)
     }
   }
@@ -132,9 +163,14 @@ every record of Measured is Measured {
 every wrapper of Measured is Measured {
   fn describe(at: Position, edit found: List<Measure>) {
     if Self.facts.nests { fail Problem.recursive(at.name) }
-    for _<F> in Self {
-      F.describe(at.limited_by("", Self.facts.rules, Self.facts.limits), edit found)
+    var inner = at.limited_by("", Self.facts.rules, Self.facts.limits)
+
+    // With no `where`, this is a Box, a Frozen or a distinct type, whose `.value` is what it holds.
+    if Self.facts.rules.is_empty() {
+      inner.unread = inner.unread.map(steps => mentions.after(steps, "value"))
     }
+
+    for _<F> in Self { F.describe(inner, edit found) }
   }
 
   fn size_at(self, route: [Int]) -> Size? {
@@ -146,9 +182,10 @@ every wrapper of Measured is Measured {
 every variant of Measured is Measured {
   fn describe(at: Position, edit found: List<Measure>) {
     if Self.facts.nests { fail Problem.recursive(at.name) }
+    whole = at.with_fields([])
     for case in Self {
       for part<F> in case {
-        F.describe(at.part(case.name, case.index).part(part.name, part.index), edit found)
+        F.describe(whole.part(case.name, case.index).part(part.name, part.index), edit found)
       }
     }
   }
@@ -305,12 +342,22 @@ i128 is Whole {
 every Whole is Measured {
   is_byte = Self.largest == 0xff
 
-  fn describe(at: Position, edit found: List<Measure>) {
-    limited = if Self.largest is some(largest) { at.at_most(largest) } else { at }
-    found.push(limited.measure(:number))
-  }
+  fn describe(at: Position, edit found: List<Measure>) { found.push(at.integer(Self.largest)) }
 
   fn size_at(self, _route: [Int]) -> Size? { Size.of(max(@widened(), 0)) }
+}
+
+// A command's author didn't write these types' ranges, so they count as widths.
+Ascii is Measured {
+  fn describe(at: Position, edit found: List<Measure>) { found.push(at.integer(0x7f)) }
+
+  fn size_at(self, _route: [Int]) -> Size? { self }
+}
+
+SafeInt is Measured {
+  fn describe(at: Position, edit found: List<Measure>) { found.push(at.integer(1 << 53)) }
+
+  fn size_at(self, _route: [Int]) -> Size? { max(self, 0) }
 }
 
 // These take the same room whatever their value, and don't count anything.

@@ -1,8 +1,9 @@
-// Each measure as "name unit limit", where "?" is no limit.
+// Each measure as "name unit limit", where "?" is no limit. "unreadable" may follow.
 fn listed<Command: Measured>() -> List<Text> {
   measures_of<Command>().map(each_one => {
     limit = each_one.limit.map(size => "{size}") else "?"
     "{each_one.name} {each_one.unit.name} {limit}"
+      + if each_one.is_unreadable { " unreadable" } else { "" }
   })
 }
 
@@ -87,10 +88,71 @@ test "a condition that lets a large value through isn't taken for a limit" {
     "trimmed bytes ?",
     "outer items 5",
     "outer[] bytes ?",
-    "inner.size number ?",
+    "inner.size number ? unreadable",
     "inner.body bytes ?",
   ]
 }
+
+type Blocks = u16 where it % 512 == 0
+type Short = u16 where it <= 2048
+
+data Readable {
+  outer: Blocks where it <= 1024,
+  inner: Short where it % 512 == 0,
+  on_record: Blocks,
+  both_ends: u16 where it >= 1 and it <= 9,
+  whole_width: Blocks where it <= 0xffff,
+  no_limit: u64 where it <= 1 << 56,
+} where on_record <= 512, no_limit != 1
+
+test "a limit that can be read makes up for a condition that can't" {
+  expect listed<Readable>() == [
+    "outer number 1024",
+    "inner number 2048",
+    "on_record number 512",
+    "both_ends number 9",
+    "whole_width number 65535",
+    "no_limit number ? unreadable",
+  ]
+}
+
+data Span { start: u8, length: u8 }
+
+data Bystanders {
+  name: Text,
+  length: u8,
+  rows: Int,
+  positive: u8 where it > 0,
+  span: Span,
+  boxed: Box<Span>,
+  counts: List<u16> where it.size <= 8 and not it.is_empty(),
+  letter: Ascii,
+  safe: SafeInt,
+} where name.size <= 8 and name != "length", span.start != 1, boxed.value.start != 1
+
+test "a condition on something else leaves an integer as it was" {
+  expect listed<Bystanders>() == [
+    "name bytes 8",
+    "length number 255",
+    "rows number ?",
+    "positive number 255",
+    "span.start number 255 unreadable",
+    "span.length number 255",
+    "boxed.start number 255 unreadable",
+    "boxed.length number 255",
+    "counts items 8",
+    "counts[] number 65535",
+    "letter number 127",
+    "safe number {1 << 53}",
+  ]
+}
+
+fn Span.is_short(self) -> Bool { @length <= 8 }
+
+data ByMethod { span: Span where it.is_short() }
+
+expect listed<ByMethod>()
+  == ["span.start number 255 unreadable", "span.length number 255 unreadable"]
 
 type Value = List<u8> where it.size <= 64
 type Operation = put(Key, value: Value) | delete(Key) | flush

@@ -11,17 +11,37 @@ pub type Basis = per_byte(Price) | per_item(Price) | free
 // What one size of a command costs.
 pub data Rate { field: Text, basis: Basis }
 
+pub spec fn is_charged(measure: Measure, rates: [Rate]) -> Bool {
+  any rate in rates { rate.field == measure.name and rate.basis is not :free }
+}
+
 // A text or a collection always needs a limit. A number takes the same room whatever its value, so
 // it only needs one if it's charged for.
 pub spec fn lacks_limit(measure: Measure, rates: [Rate]) -> Bool {
-  measure.limit is none
-    and (measure.unit is not :number
-      or any rate in rates { rate.field == measure.name and rate.basis is not :free })
+  measure.limit is none and (measure.unit is not :number or is_charged(measure, rates))
+}
+
+pub spec fn needs_rewording(measure: Measure, rates: [Rate]) -> Bool {
+  measure.is_unreadable and is_charged(measure, rates)
 }
 
 // Returns a charge for each size that isn't free, in the order of the type's fields.
 pub fn charges_for(measures: [Measure], rates: [Rate]) -> List<Charge> fails Problem {
-  claim (fails :unbounded(_)) == any measure in measures { lacks_limit(measure, rates) }
+  spec is_unbounded = any measure in measures {
+    lacks_limit(measure, rates) and not needs_rewording(measure, rates)
+  }
+
+  claim (fails :unbounded(_)) == is_unbounded
+  claim (fails :unreadable(_))
+    == (not is_unbounded and any measure in measures { needs_rewording(measure, rates) })
+
+  // Nothing is projected from a limit that's missing, or from a width or a cap that's standing in
+  // for one that couldn't be read.
+  claim if succeeds {
+    every measure in measures {
+      not lacks_limit(measure, rates) and not needs_rewording(measure, rates)
+    }
+  }
 
   check_limits(measures, rates)
   check_names(measures, rates.map(rate => rate.field))
@@ -36,12 +56,17 @@ pub fn charges_for(measures: [Measure], rates: [Rate]) -> List<Charge> fails Pro
 }
 
 fn check_limits(measures: [Measure], rates: [Rate]) {
+  var unreadable: Text? = none
   for measure in measures {
-    is_charged = rates.any(rate => rate.field == measure.name and rate.basis is not :free)
-    if measure.limit is none and (measure.unit is not :number or is_charged) {
+    has_price = rates.any(rate => rate.field == measure.name and rate.basis is not :free)
+    if measure.is_unreadable and has_price {
+      unreadable = unreadable else measure.name
+    } else if measure.limit is none and (measure.unit is not :number or has_price) {
       fail Problem.unbounded(measure.name)
     }
   }
+
+  if unreadable is some(name) { fail Problem.unreadable(name) }
 }
 
 // Each name has to be a size's, and be listed once.

@@ -3,6 +3,7 @@
 // Each Text names a field, such as "payload", or something in one, such as "entries[].key".
 pub type Problem =
   | unbounded(Text)
+  | unreadable(Text)
   | recursive(Text)
   | skipped(Text)
   | missing_rate(Text)
@@ -18,6 +19,10 @@ Refusal is Shown {
   fn text(self) -> Text {
     reason = match @problem {
       :unbounded(name) => "{name} has no upper limit"
+      :unreadable(name) =>
+        "{name} has a condition that couldn't be read. Give the integer's own type"
+          + " a condition that only compares it with a constant that's written out, and put other"
+          + " tests after a comma, as in `type Length = u32 where it <= 65536, it % 4096 == 0`"
       :recursive("") => "it holds itself, so it has no upper limit"
       :recursive(name) => "{name} holds itself, so it has no upper limit"
       :skipped(name) => "{name} is skipped, so its limit can't be read"

@@ -80,3 +80,12 @@ test "a command may borrow its data" {
   borrowed = register<Borrowed>(0s, [per_byte("key", 1us), per_byte("value", 10us)])
   expect borrowed.cost_of(Borrowed { key: "é", value: "abc".bytes }) == 32us
 }
+
+data Narrow { letter: Ascii, safe: SafeInt }
+
+test "the prelude's refined integers cost what they ask for" (command: Narrow) {
+  narrow = register<Narrow>(0s, [per_item("letter", 1us), per_item("safe", 1us)])
+  micros = Int(command.letter) + max(command.safe, 0)
+  expect narrow.cost_of(command) == micros * 1us
+  expect micros <= narrow.projection.cost.micros()
+}

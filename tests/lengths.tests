@@ -62,6 +62,12 @@ test "a limit that's joined to another test is refused as unreadable" {
   expect refusal<SizeBlockRead>(charged).contains(unreadable)
 }
 
+test "a cap can't hide a limit that couldn't be read" {
+  low_cap = Cap { field: "length", limit: 4096 }
+  expect cost<IntBlockRead>(charged, [low_cap]) fails Refusal { problem: :unreadable("length"), .. }
+  expect cost<BlockRead>(charged, [low_cap]) fails Refusal { problem: :needless_cap("length"), .. }
+}
+
 test "a free integer's condition needn't be read" {
   expect cost<BlockRead>(uncharged) == 200us
   expect cost<IntBlockRead>(uncharged) == 200us
