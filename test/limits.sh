@@ -1,6 +1,7 @@
 #!/usr/bin/env bash
-# A limit on an integer is either counted or refused as unreadable, however it's written. It's never
-# passed over for the integer's width, or reported as missing.
+# A limit on an integer is counted if it's written as README.md says, and is refused as unreadable
+# if it's written in any other way. It's never passed over for the integer's width, or reported as
+# missing.
 #
 # A test can't generate types, so this writes a command type for each wording of "at most 100" in
 # each place that a condition can go, with each kind of integer.
@@ -9,9 +10,17 @@ set -euo pipefail
 
 integers=(u16 i32 Int Size SafeInt Ascii)
 
-# X is the integer.
-wordings=(
+# X is the integer. A limit is read if it has a plain wording and is in a plain place.
+plain_wordings=(
   'X <= 100'
+  'X < 101'
+  '100 >= X'
+  '1 <= X <= 100'
+  'X == 100'
+  'X <= 4 * quarter'
+)
+
+other_wordings=(
   'X < 101 and X % 4 == 0'
   'X % 4 == 0 and 100 >= X'
   'X == 0 or X == 100'
@@ -23,12 +32,22 @@ wordings=(
 
 # Each has the integer's name in a rate, how the condition names it, and the declarations. N is its
 # type, W is the condition, # numbers the command and "; " ends a line. A collection holds one item.
-places=(
+plain_places=(
   'n|it|data C# { n: N where W }'
   'n|it|type T# = N where W; type U# = T# where it >= 1; data C# { n: U#? }'
   'n|n|data C# { n: N } where W'
   'n|@n|data C# { n: N } where W'
   'n|self.n|data C# { n: N } where W'
+  'n|n|data C# { on: Bool, n: N } where on, W, n != 7'
+  'n|it|type T# = N where W; data C# { n: Frozen<T#> }'
+  'r.n|n|data T# { n: N } where W; data C# { r: Box<T#> }'
+  'r.1|it|type T# = N where W; data C# { r: (Bool, T#) }'
+  'r.scan.0|it|type T# = N where W; data C# { r: Operation<T#> }'
+  'r[]|it|type T# = N where W; data C# { r: [T#;1] }'
+  'r[].value|it|type T# = N where W; data C# { r: Map<Bool, T#> where it.size <= 1 }'
+)
+
+other_places=(
   'n|n|data C# { on: Bool, n: N } where on and (W)'
   'n|(n else 0)|data C# { n: N? } where W'
   'n|n.value|data C# { n: Box<N> } where W'
@@ -47,17 +66,28 @@ places=(
 )
 
 types='' checks='' count=0
-for place in "${places[@]}"; do
-  IFS='|' read -r field name declarations <<< "$place"
-  for wording in "${wordings[@]}"; do
-    for integer in "${integers[@]}"; do
-      count=$((count + 1))
-      text=${declarations//N/$integer}
-      text=${text//W/${wording//X/$name}}
-      text=${text//#/$count}
-      types+=${text//; /$'\n'}$'\n'
-      checks+="  wrong += check<C$count>(\"$field\", \`$text\`)"$'\n'
-    done
+
+# Adds a command type for each kind of integer, given a place, a wording and whether it's read.
+add_types() {
+  IFS='|' read -r field name declarations <<< "$1"
+  for integer in "${integers[@]}"; do
+    count=$((count + 1))
+    text=${declarations//N/$integer}
+    text=${text//W/${2//X/$name}}
+    text=${text//#/$count}
+    types+=${text//; /$'\n'}$'\n'
+    checks+="  wrong += check<C$count>(\"$field\", $3, \`$text\`)"$'\n'
+  done
+}
+
+for place in "${plain_places[@]}"; do
+  for wording in "${plain_wordings[@]}"; do add_types "$place" "$wording" true; done
+  for wording in "${other_wordings[@]}"; do add_types "$place" "$wording" false; done
+done
+
+for place in "${other_places[@]}"; do
+  for wording in "${plain_wordings[0]}" "${other_wordings[@]}"; do
+    add_types "$place" "$wording" false
   done
 done
 
@@ -66,6 +96,7 @@ trap 'rm -r tmp/limits' EXIT
 cat > tmp/limits/main.stet <<END
 import admission { Measured, Rate, free, per_item, register }
 
+const quarter = 25
 const computed = u8(10.pow(2))
 fn is_small(n: i128) -> Bool { n <= 100 }
 
@@ -82,11 +113,12 @@ fn outcome<Command: Measured>(rate: Rate) -> Text {
 }
 
 // Returns 1 if the type is handled wrongly.
-fn check<Command: Measured>(field: Str, declarations: Str) -> Int {
+fn check<Command: Measured>(field: Str, is_read: Bool, declarations: Str) -> Int {
   charged = outcome<Command>(per_item(field, 1us))
   uncharged = outcome<Command>(free(field))
   is_refused = charged.contains(": {field} has a condition that couldn't be read")
-  if (charged == "101us" or is_refused) and uncharged == "1us" { return 0 }
+  is_right = if is_read { charged == "101us" } else { is_refused }
+  if is_right and uncharged == "1us" { return 0 }
   Console.print("{declarations}\n  charged: {charged}\n  free: {uncharged}")
   1
 }
