@@ -1,12 +1,12 @@
 # Notes
 
 ## Open questions
+- **Should an integer be limited by its width if its record could have a `claim`?** We say no, to keep rule 6. `type_parts` doesn't show this package a claim, or even whether there is one. It does show that a record has private or readonly fields, which a claim needs. So a charged integer anywhere in such a record needs a limit in a `where`, even if there's no claim, though other integers of up to 32 bits are limited by their width. Asking that of a record also stops the build for a `unique` one whose fields are all `pub`.
 - **Is "at most 500 keys" a limit, if each key can be any length?** We say no. Every text and collection needs a limit, at any depth and even if it's free, since 500 unlimited keys can still be a huge command.
 - **Does a plain number need a limit?** Only if it's charged for, as a scan's row count is. An id or an offset takes the same room whatever its value.
 - **Is a value checked against an assumed cap?** No. The gate goes by types and never sees a value, so the cap is taken on trust. That's why importers can ban it.
 - **Can a cap stand in for an integer's condition that can't be read?** We say no, since the condition may be a limit that's above the cap. The integer needs a limit that can be read.
 - **What if an integer has a limit that can be read, and a tighter one that can't?** We can't tell that from a test such as `it % 4096 == 0`, so it registers. It's projected from the limit that was read, or from its width if that's lower, which is safe but high.
-- **Is a `claim` below a record a limit?** No. `type_parts` doesn't show it to this package, so it can be neither counted nor refused. An integer with only a claim is treated as one with no condition.
 - **Does time that passes lower the projection?** No, only a command's finishing does. The queue is taken to run one command at a time, in order, and the running one counts in full.
 
 ## Rules that must always hold
@@ -15,13 +15,14 @@
 3. No command is admitted if it's projected to finish past the bound, and none is turned away as late if it's projected to finish within it.
 4. The queued total is always the sum of the projections of the commands that are still outstanding.
 5. A rejection names the field that contributed most, and leaves the queue as it was.
-6. If a `where` compares a charged integer with a constant, the type is never silently projected from the integer's width instead.
+6. If its author wrote a limit that compares a charged integer with a constant, in a `where` or a `claim`, the type is never silently projected from the integer's width instead.
 
 ## Other rules
 - A text's or a collection's limit has to be in a `where`, and compare `.size` with a constant that's written out. A limit on `char_count()`, on a sum of sizes or inside a function isn't read, so such a field counts as unlimited.
 - A limit of 2^56 or more is no limit, since every size meets it. So a bare `Size` is treated as a bare `Int` is.
 - If several limits apply, the tightest counts. An integer of up to 32 bits is also limited by its width. The ranges of `Ascii` and `SafeInt` count as widths, and not as limits of the author's.
 - If a type has both a field with no limit and an integer that can't be read, the refusal names the field with no limit.
+- A claim is never counted as a limit. A text, a collection or a wider integer that has only a claim counts as unlimited, and can be given a cap.
 - A type that holds itself is refused, and so is one whose line skips a field.
 - Each rate's part of a cost is rounded up to a whole microsecond.
 - A command type is refused if a rate is missing, misspelled, repeated or in the wrong unit, or if its worst case is over 18,000 years or 2^56 bytes or items.

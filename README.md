@@ -48,7 +48,7 @@ The gate doesn't hold or run commands, so give `admit` the projection of the one
 | an integer, such as the rows that a scan asks for | `where it <= n`, unless it's free | any of the three, by its value |
 | a Bool, Char, float, Duration or Moment | nothing | left out |
 
-The `where` can be on the field, its type or its record. A limit of 2^56 or more is no limit, so a `Size` needs one just as an `Int` does. Optionals, Boxes and Frozens are looked through. A field can also be a record, a tuple or a variant, but not a Decimal or a Deque. A record with private fields needs the line `pub Put is Measured { may read }`.
+The `where` can be on the field, its type or its record. A limit of 2^56 or more is no limit, so a `Size` needs one just as an `Int` does. Optionals, Boxes and Frozens are looked through. A field can also be a record, a tuple or a variant, but not a Decimal or a Deque. A record with private fields needs the line `pub Put is Measured { may read }`. A `unique` record needs at least one field that's private or readonly.
 
 What's inside a field needs limits and rates too, by names such as `range.start`, `entries[].value`, `labels[].key` for a Map, and `operation.put.0` for a variant. A collection's bare items, such as `keys[]`, can go without a rate.
 
@@ -64,7 +64,9 @@ data Scan { rows: Int, bytes: Int } where rows <= 1000, bytes <= mib
 
 A condition mentions an integer if it names it, as `rows <= 1000 and bytes <= mib` and `range.length <= mib` do. It also does if it uses something that holds the integer, as `is_valid(range)` and `lengths.all(n => n <= mib)` do, unless that's only for a collection's `size` or `is_empty()`.
 
-An integer of up to 32 bits that no such condition mentions is limited by its width.
+**A `claim` below a record is never read, so write the limit in a `where` as well.** The package can't even tell whether there's a claim, only that a record has the private or readonly fields that one needs. So an integer that's charged for, anywhere in such a record, needs a limit that can be read. Without one it's refused as `:may_be_claimed`, or as `:unbounded` if it's as wide as an `Int`.
+
+Any other integer of up to 32 bits that no such condition mentions is limited by its width.
 
 ## Assumed caps
 If a field can't be given a limit, you can assume one:

@@ -12,9 +12,11 @@ pub type Unit = bytes | items | number
 // value. In a collection it's 0 for the items or a Map's keys, and 1 for a Map's values.
 pub type Route = List<Int>
 
-// One size of a command, such as a text's length or a list's count. An integer is unreadable if
-// a condition that can't be read might limit it, and its author gave it no limit that can be.
-pub data Measure { name: Text, route: Route, unit: Unit, limit: Size?, is_unreadable: Bool = false }
+// What can't be read, and might limit an integer whose author gave it no limit that can be.
+pub type Doubt = condition | hidden_claim
+
+// One size of a command, such as a text's length or a list's count.
+pub data Measure { name: Text, route: Route, unit: Unit, limit: Size?, doubt: Doubt? = none }
 
 // The command's own field that this size is in.
 pub fn Measure.field(self) -> Str { @name.cut('.').0.cut('[').0 }
@@ -31,17 +33,37 @@ type RealLimit = Size where it < 1 << 56
 
 // Where the walk through a type has got to, and the tightest limit that it has met for that part.
 // `unread` has what's named, at or inside that part, by conditions that couldn't be read.
+// `may_be_claimed` says whether a record around that part could have a claim.
 data Position {
   name: Text = "",
   route: Route = [],
   limit: RealLimit? = none,
   unread: List<Mention> = [],
+  may_be_claimed: Bool = false,
 }
+
+// type_parts doesn't show a record's claims to a trait that only reads. But a claim can only be
+// about private or readonly fields, and a record that has those has no shape for a trait that
+// builds. So this one builds nothing, and is only asked which of its blocks a type fits.
+trait Openness builds { internal const can_have_claim: Bool }
+
+every record of Anything is Openness {
+  can_have_claim = false
+}
+
+every other type is Openness {
+  can_have_claim = true
+}
+
+// Asking nothing of a record's parts lets them be types that an importer can't name.
+trait Anything {}
+
+every other type is Anything {}
 
 // A type that a command can hold. A record with private fields needs the line
 // `Put is Measured { may read }`. The members are internal, so that no type can misreport its own
 // limits.
-pub trait Measured reads {
+pub trait Measured: Openness reads {
   internal const is_byte: Bool = false
   internal const record_name: Str? = none
   internal describe(at: Position, edit found: List<Measure>) fails Problem uses nothing
@@ -73,7 +95,15 @@ fn Position.measure(self, unit: Unit) -> Measure {
 // `largest` is the most that the integer's width allows, if that limits it.
 fn Position.integer(self, largest: Int?) -> Measure {
   limited = if largest is some(width) { @at_most(width) } else { self }
-  Measure { ..limited.measure(:number), is_unreadable: @limit is none and not @unread.is_empty() }
+  Measure { ..limited.measure(:number), doubt: @doubt(largest is not none) }
+}
+
+// An integer that has no width to fall back on isn't doubted for a claim. It's refused as unbounded
+// anyway, and a doubt would stop it from being given a cap.
+fn Position.doubt(self, has_width: Bool) -> Doubt? {
+  if @limit is not none { return none }
+  if not @unread.is_empty() { return :condition }
+  if @may_be_claimed and has_width { :hidden_claim } else { none }
 }
 
 fn Position.name_of(self, field: Str) -> Text {
@@ -87,7 +117,12 @@ fn part_name(name: Str, index: Int) -> Text {
 
 fn Position.part(self, name: Str, index: Int) -> Position {
   step = part_name(name, index)
-  Position { name: @name_of(step), route: @route + [index], unread: mentions.inside(@unread, step) }
+  Position {
+    name: @name_of(step),
+    route: @route + [index],
+    unread: mentions.inside(@unread, step),
+    may_be_claimed: @may_be_claimed,
+  }
 }
 
 fn Position.with_fields(self, fields: [Text]) -> Position {
@@ -99,6 +134,7 @@ fn Position.item(self, suffix: Str = "", index: Int = 0) -> Position {
     name: "{@name}[]{suffix}",
     route: @route + [index],
     unread: mentions.of_items(@unread),
+    may_be_claimed: @may_be_claimed,
   }
 }
 
@@ -143,7 +179,8 @@ every record of Measured is Measured {
     if Self.facts.skipped.first() is some(name) { fail Problem.skipped(at.name_of(name)) }
     var fields = List<Text>()
     for part in Self { fields.push(part_name(part.name, part.index)) }
-    whole = at.with_fields(fields)
+    var whole = at.with_fields(fields)
+    if Self.can_have_claim { whole.may_be_claimed = true }
     for part<F> in Self {
       field =
         whole.part(part.name, part.index).limited_by(part.name, Self.facts.rules, Self.facts.limits)

@@ -1,9 +1,12 @@
-// Each measure as "name unit limit", where "?" is no limit. "unreadable" may follow.
+// Each measure as "name unit limit", where "?" is no limit. "unreadable" or "claimed?" may follow.
 fn listed<Command: Measured>() -> List<Text> {
   measures_of<Command>().map(each_one => {
     limit = each_one.limit.map(size => "{size}") else "?"
-    "{each_one.name} {each_one.unit.name} {limit}"
-      + if each_one.is_unreadable { " unreadable" } else { "" }
+    "{each_one.name} {each_one.unit.name} {limit}" + match each_one.doubt {
+      some(:condition) => " unreadable"
+      some(:hidden_claim) => " claimed?"
+      none => ""
+    }
   })
 }
 

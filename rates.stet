@@ -3,7 +3,7 @@
 must only panic explicitly
 
 import ./costs { Charge, Price }
-import ./measures { Measure }
+import ./measures { Doubt, Measure }
 import ./refusals { Problem }
 
 pub type Basis = per_byte(Price) | per_item(Price) | free
@@ -22,7 +22,13 @@ pub spec fn lacks_limit(measure: Measure, rates: [Rate]) -> Bool {
 }
 
 pub spec fn needs_rewording(measure: Measure, rates: [Rate]) -> Bool {
-  measure.is_unreadable and is_charged(measure, rates)
+  measure.doubt is not none and is_charged(measure, rates)
+}
+
+spec fn is_doubted(name: Str, doubt: Doubt, measures: [Measure], rates: [Rate]) -> Bool {
+  any measure in measures {
+    measure.name == name and measure.doubt == doubt and is_charged(measure, rates)
+  }
 }
 
 // Returns a charge for each size that isn't free, in the order of the type's fields.
@@ -32,8 +38,16 @@ pub fn charges_for(measures: [Measure], rates: [Rate]) -> List<Charge> fails Pro
   }
 
   claim (fails :unbounded(_)) == is_unbounded
-  claim (fails :unreadable(_))
+  claim (fails :unreadable(_) | :may_be_claimed(_))
     == (not is_unbounded and any measure in measures { needs_rewording(measure, rates) })
+
+  // A refusal names a size that has that problem.
+  claim if fails :unbounded(name) {
+    any measure in measures { measure.name == name and lacks_limit(measure, rates) }
+  }
+
+  claim if fails :unreadable(name) { is_doubted(name, :condition, measures, rates) }
+  claim if fails :may_be_claimed(name) { is_doubted(name, :hidden_claim, measures, rates) }
 
   // Nothing is projected from a limit that's missing, or from a width or a cap that's standing in
   // for one that couldn't be read.
@@ -56,17 +70,20 @@ pub fn charges_for(measures: [Measure], rates: [Rate]) -> List<Charge> fails Pro
 }
 
 fn check_limits(measures: [Measure], rates: [Rate]) {
-  var unreadable: Text? = none
+  var unreadable: Problem? = none
   for measure in measures {
     has_price = rates.any(rate => rate.field == measure.name and rate.basis is not :free)
-    if measure.is_unreadable and has_price {
-      unreadable = unreadable else measure.name
+    if measure.doubt is some(doubt) and has_price {
+      unreadable = unreadable else match doubt {
+        :condition => :unreadable(measure.name)
+        :hidden_claim => :may_be_claimed(measure.name)
+      }
     } else if measure.limit is none and (measure.unit is not :number or has_price) {
       fail Problem.unbounded(measure.name)
     }
   }
 
-  if unreadable is some(name) { fail Problem.unreadable(name) }
+  if unreadable is some(problem) { fail problem }
 }
 
 // Each name has to be a size's, and be listed once.

@@ -4,6 +4,7 @@
 pub type Problem =
   | unbounded(Text)
   | unreadable(Text)
+  | may_be_claimed(Text)
   | recursive(Text)
   | skipped(Text)
   | missing_rate(Text)
@@ -23,6 +24,10 @@ Refusal is Shown {
         "{name} has a condition that couldn't be read. Give the integer's own type"
           + " a condition that only compares it with a constant that's written out, and put other"
           + " tests after a comma, as in `type Length = u32 where it <= 65536, it % 4096 == 0`"
+      :may_be_claimed(name) =>
+        "{name} is in a record with private or readonly fields, so it may have a claim that"
+          + " couldn't be read. Give the integer a limit in a `where`, as in"
+          + " `length: u32 where it <= 65536`"
       :recursive("") => "it holds itself, so it has no upper limit"
       :recursive(name) => "{name} holds itself, so it has no upper limit"
       :skipped(name) => "{name} is skipped, so its limit can't be read"

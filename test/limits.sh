@@ -1,7 +1,7 @@
 #!/usr/bin/env bash
 # A limit on an integer is counted if it's written as README.md says, and is refused as unreadable
-# if it's written in any other way. It's never passed over for the integer's width, or reported as
-# missing.
+# if it's written in any other `where`. It's never passed over for the integer's width, or reported
+# as missing. A limit that's only in a claim is refused too.
 #
 # A test can't generate types, so this writes a command type for each wording of "at most 100" in
 # each place that a condition can go, with each kind of integer.
@@ -65,30 +65,53 @@ other_places=(
   'r[].value|n|data C# { r: Map<Bool, N> where it.size <= 1 and it.all((_, n) => W) }'
 )
 
+# " ^" begins a claim's line.
+claim_places=(
+  'n|@n|type C# { pub readonly n: N } ^claim W'
+  'n|@n|type C# { n: N } ^claim W; C# is Measured { may read }'
+  'n|@n|type C# { pub on: Bool, pub readonly n: N where it >= 1 } ^claim W'
+  'r.n|@n|type T# { pub readonly n: N } ^claim W; data C# { r: Box<T#>? }'
+  'r.n|@r.n|type C# { pub readonly r: Inner<N> } ^claim W'
+  'r.scan.0|n|type C# { pub readonly r: Operation<N> } ^claim @r is :scan(n) and W'
+  'r[]|n|type C# { pub readonly r: [N;1] } ^claim every n in @r { W }'
+  'r[].n|@n|type T# { pub readonly n: N } ^claim W; data C# { r: [T#;1] }'
+)
+
 types='' checks='' count=0
 
-# Adds a command type for each kind of integer, given a place, a wording and whether it's read.
+# Given a place, a wording and an Outcome, adds a command type for each of the integers that follow.
 add_types() {
   IFS='|' read -r field name declarations <<< "$1"
-  for integer in "${integers[@]}"; do
+  for integer in "${@:4}"; do
     count=$((count + 1))
     text=${declarations//N/$integer}
     text=${text//W/${2//X/$name}}
     text=${text//#/$count}
-    types+=${text//; /$'\n'}$'\n'
+    lines=${text// ^/$'\n  '}
+    types+=${lines//; /$'\n'}$'\n'
     checks+="  wrong += check<C$count>(\"$field\", $3, \`$text\`)"$'\n'
   done
 }
 
 for place in "${plain_places[@]}"; do
-  for wording in "${plain_wordings[@]}"; do add_types "$place" "$wording" true; done
-  for wording in "${other_wordings[@]}"; do add_types "$place" "$wording" false; done
+  for wording in "${plain_wordings[@]}"; do
+    add_types "$place" "$wording" :counted "${integers[@]}"
+  done
+
+  for wording in "${other_wordings[@]}"; do
+    add_types "$place" "$wording" :unreadable "${integers[@]}"
+  done
 done
 
 for place in "${other_places[@]}"; do
   for wording in "${plain_wordings[0]}" "${other_wordings[@]}"; do
-    add_types "$place" "$wording" false
+    add_types "$place" "$wording" :unreadable "${integers[@]}"
   done
+done
+
+for place in "${claim_places[@]}"; do
+  add_types "$place" 'X <= 100' :may_be_claimed u16 u32 i32 SafeInt Ascii
+  add_types "$place" 'X <= 100' :unbounded Int Size
 done
 
 mkdir -p tmp/limits
@@ -105,6 +128,8 @@ data Valued<N> { value: Bool, n: N }
 data Sized<N> { size: N }
 type Operation<N> = scan(N) | flush
 
+type Outcome = counted | unreadable | may_be_claimed | unbounded
+
 $types
 fn outcome<Command: Measured>(rate: Rate) -> Text {
   rates: List<Rate> = if rate.field.contains("[]") { [free("r"), rate] } else { [rate] }
@@ -113,11 +138,16 @@ fn outcome<Command: Measured>(rate: Rate) -> Text {
 }
 
 // Returns 1 if the type is handled wrongly.
-fn check<Command: Measured>(field: Str, is_read: Bool, declarations: Str) -> Int {
+fn check<Command: Measured>(field: Str, expected: Outcome, declarations: Str) -> Int {
   charged = outcome<Command>(per_item(field, 1us))
   uncharged = outcome<Command>(free(field))
-  is_refused = charged.contains(": {field} has a condition that couldn't be read")
-  is_right = if is_read { charged == "101us" } else { is_refused }
+  is_right = match expected {
+    :counted => charged == "101us"
+    :unreadable => charged.contains(": {field} has a condition that couldn't be read")
+    :may_be_claimed => charged.contains(": {field} is in a record with private or readonly fields")
+    :unbounded => charged.ends_with(": {field} has no upper limit")
+  }
+
   if is_right and uncharged == "1us" { return 0 }
   Console.print("{declarations}\n  charged: {charged}\n  free: {uncharged}")
   1

@@ -14,6 +14,10 @@ pub data Ping {}
 pub type Private { token: Key }
 pub Private is Measured { may read }
 
+data Unnamed { a: u8 }
+pub data Wrapped { inner: Unnamed }
+pub Wrapped is Measured { may read }
+
 // 200us + 8ms
 pub fn put_type() -> CommandType<Put> {
   admission.register<Put>(200us, [free("key"), per_byte("value", 2ms, divided_by: mib)])

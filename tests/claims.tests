@@ -1,0 +1,77 @@
+// A limit that's written as a claim below a record, which type_parts doesn't show. These claims
+// are only here to be refused, so it doesn't matter that `stet test` lists them as not tested.
+
+import admission { Cap, Measured, Rate, Refusal, free, per_item, register }
+import json { Json }
+import ./commands
+
+const charged = [per_item("a", 1us)]
+
+fn cost<Command: Measured>(rates: [Rate]) -> Duration {
+  register<Command>(0s, rates).projection.cost
+}
+
+type Visible { pub readonly a: u32 }
+  claim @a <= 10
+
+type Hidden { a: u32 }
+  claim @a <= 10
+
+Hidden is Measured { may read }
+
+test "an integer with only a claim isn't projected from its width" {
+  expect cost<Visible>(charged) fails Refusal { problem: :may_be_claimed("a"), .. }
+  expect cost<Hidden>(charged) fails Refusal { problem: :may_be_claimed("a"), .. }
+  expect "{Refusal { command: "Hidden", problem: :may_be_claimed("a") }}"
+    == "Hidden can't be registered: a is in a record with private or readonly fields, so it may"
+      + " have a claim that couldn't be read. Give the integer a limit in a `where`, as in"
+      + " `length: u32 where it <= 65536`"
+}
+
+test "a free integer's claim needn't be read" {
+  expect register<Visible>(1us, [free("a")]).cost_of(Visible { a: 10 }) == 1us
+  expect register<Hidden>(1us, [free("a")]).cost_of(Hidden { a: 10 }) == 1us
+}
+
+type Limited { pub readonly a: u32 where it <= 10 }
+type WholeWidth { pub readonly a: u16 where it <= 0xffff }
+
+test "a limit in a where is enough, even if it's the whole width" {
+  expect cost<Limited>(charged) == 10us
+  expect cost<WholeWidth>(charged) == 65_535us
+}
+
+// This wouldn't build if its field were only `pub`.
+unique type Once { pub readonly a: u8 where it <= 10 }
+
+expect cost<Once>(charged) == 10us
+
+type Wide { pub readonly a: Int }
+
+test "an integer with no width is still unbounded, and can be given a cap" {
+  expect cost<Wide>(charged) fails Refusal { problem: :unbounded("a"), .. }
+  cap = Cap { field: "a", limit: 10 }
+  expect admission.register_with_assumed_caps<Wide>(0s, charged, [cap]).projection.cost == 10us
+}
+
+data Beside { a: u8, inner: Visible }
+data Borrowing { a: u8, name: Str } where name.size <= 8
+type Open { pub a: u8 }
+
+test "an integer that no claim can reach is still limited by its width" {
+  expect cost<Beside>([charged[0], free("inner.a")]) == 255us
+  expect cost<Borrowing>([charged[0], free("name")]) == 255us
+  expect cost<Open>(charged) == 255us
+  expect cost<commands.Wrapped>([per_item("inner.a", 1us)]) == 255us
+}
+
+// type_parts does show the claims of a type that a format can build.
+type Sent { pub readonly a: u32 }
+  claim @a <= 10
+
+Sent is Json
+
+test "a claim that's shown is a condition that can't be read" {
+  expect cost<Sent>(charged) fails Refusal { problem: :unreadable("a"), .. }
+  expect register<Sent>(1us, [free("a")]).cost_of(Sent { a: 10 }) == 1us
+}
