@@ -30,6 +30,7 @@ pub type Projection {
 }
   claim @cost.micros() == worst_cost(@fixed, @charges)
   claim is_heaviest(@heaviest, @charges)
+  claim wins_ties(@heaviest, @charges)
 
 // In microseconds, rounded up.
 pub spec fn price_of(price: Price, size: Int) -> Int {
@@ -59,6 +60,16 @@ pub spec fn is_heaviest(heaviest: Share?, charges: [Charge]) -> Bool {
   }
 }
 
+// No field that adds as much comes before this one.
+pub spec fn wins_ties(heaviest: Share?, charges: [Charge]) -> Bool {
+  share = heaviest else return true
+  any at, charge in charges {
+    charge.field == share.field and every earlier in charges[..at] {
+      worst_share(earlier.field, charges) < share.cost.micros()
+    }
+  }
+}
+
 // Returns `so_far` plus the price of `size` bytes or items, or none if that's too long for a Time.
 fn add_price(so_far: Time, price: Price, size: Int) -> Time? {
   require size >= 0
@@ -76,7 +87,7 @@ fn add_price(so_far: Time, price: Price, size: Int) -> Time? {
 pub fn project(command: Str, fixed: Time, charges: [Charge]) -> Projection? {
   claim (result is none) == (worst_cost(fixed, charges) > longest_time.micros())
   claim if result is some(projection) {
-    projection.fixed == fixed and projection.charges == charges
+    projection.command == command and projection.fixed == fixed and projection.charges == charges
   }
 
   var cost: Time = fixed
@@ -133,6 +144,7 @@ fn share_of(field: Str, charges: [Charge]) -> Share {
 // The first field wins a tie. Returns none if no field costs anything.
 fn heaviest_field(charges: [Charge]) -> Share? {
   claim is_heaviest(result, charges)
+  claim wins_ties(result, charges)
 
   var heaviest: Share? = none
   for charge in charges {

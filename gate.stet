@@ -64,7 +64,11 @@ pub fn Gate.admit(edit self, id: Id, projection: Projection) -> Time fails Rejec
   claim if succeeds { @projected_cost(id) == projection.cost } else { identical(self, old self) }
 
   claim if fails :late(late) {
-    late.completion.micros() == completion and late.heaviest == projection.heaviest
+    late.completion.micros() == completion
+      and late.bound == @bound
+      and late.command == projection.command
+      and late.cost == projection.cost
+      and late.heaviest == projection.heaviest
   }
 
   claim @bound == old @bound

@@ -55,6 +55,17 @@ test "a rejection's message names the field" {
   expect false
 }
 
+test "a rejection names no field if none costs anything" {
+  var gate = Gate<Int>.new(1ms)
+  _ = gate.admit(1, register<Ping>(2ms, []).projection) catch Rejection(rejection) {
+    expect "{rejection}"
+      == "Ping would finish in 2ms, past the bound of 1ms. It may take 2ms, and no field contributes"
+    return
+  }
+
+  expect false
+}
+
 type Id = Int where 0 <= it <= 4
 type Step = put(Id) | multi_get(Id) | scan(Id) | finish(Id)
 

@@ -32,6 +32,13 @@ test "a size inside collections is charged for every item of each" {
   expect read_type.projection.cost == 300us + 240us + 24ms + 256us
 }
 
+data Tied { small: u8 where it <= 1, zebra: u8, apple: u8 }
+
+test "the field that's declared first wins a tie, whatever the order of the rates" {
+  rates = [per_item("apple", 1us), per_item("zebra", 1us), per_item("small", 1us)]
+  expect register<Tied>(0s, rates).projection.heaviest == Share { field: "zebra", cost: 255us }
+}
+
 data Append { payload: List<u8> }
 data LongKeys { keys: List<Text> where it.size <= 500 }
 data Nested { appends: List<Append> where it.size <= 2 }
