@@ -31,6 +31,13 @@ spec fn is_doubted(name: Str, doubt: Doubt, measures: [Measure], rates: [Rate]) 
   }
 }
 
+// A size's own limit, times the limit of each collection whose items it's named as being in.
+pub spec fn worst_size(measure: Measure, measures: [Measure]) -> Int {
+  last = measures.last() else return measure.limit else 0
+  so_far = worst_size(measure, measures[..measures.size - 1])
+  if measure.name.starts_with(last.name + "[]") { so_far * (last.limit else 0) } else { so_far }
+}
+
 // Returns a charge for each size that isn't free, in the order of the type's fields.
 pub fn charges_for(measures: [Measure], rates: [Rate]) -> List<Charge> fails Problem {
   spec is_unbounded = any measure in measures {
@@ -110,14 +117,30 @@ fn price_for(measure: Measure, rates: [Rate]) -> Price? {
 }
 
 // The most that a size can come to over a whole command, with every collection around it full.
-// Returns none if that overflows.
+// Returns none if that's too large for a Size.
 fn total_limit(measure: Measure, measures: [Measure]) -> Size? {
-  var total: Size = measure.limit else panic("a charged size has a limit")
-  for collection in measures {
+  spec exact = worst_size(measure, measures)
+  claim if result is some(size) { size == exact } else { exact > 1 << 56 }
+
+  own_limit = measure.limit else panic("a charged size has a limit")
+  var total: Size? = own_limit
+  for at, collection in measures {
+    invariant if total is some(size) {
+      size == worst_size(measure, measures[..at])
+    } else {
+      worst_size(measure, measures[..at]) > 1 << 56
+    }
+
     if not measure.is_inside(collection) { continue }
     count = collection.limit else panic("a collection has a limit")
-    total = try Size.of(try total.checked_mul(count))
+    total = times(total, count)
   }
 
   total
+}
+
+// None stands for a size that's too large, and a collection that's always empty holds none of it.
+fn times(size: Size?, count: Size) -> Size? {
+  if count == 0 { return 0 }
+  Size.of(try (try size).checked_mul(count))
 }

@@ -80,6 +80,14 @@ test "a worst case that's too large to count is refused" {
   expect problem<Vast>([per_item("blobs", 1us)]) is none
 }
 
+type NoBlobs = List<Huge> where it.size <= 0
+data Hollow { batches: List<NoBlobs> where it.size <= 1 << 40 }
+
+test "what's in a collection that's always empty costs nothing, however large the other limits" {
+  rates = [free("batches"), per_byte("batches[][]", 1us)]
+  expect register<Hollow>(1us, rates).projection.cost == 1us
+}
+
 expect register<commands.Private>(0s, [per_byte("token", 1us)]).projection.cost == 256us
 
 test "a refusal says which type and field it's about" {
