@@ -38,6 +38,35 @@ pub spec fn worst_size(measure: Measure, measures: [Measure]) -> Int {
   if measure.name.starts_with(last.name + "[]") { so_far * (last.limit else 0) } else { so_far }
 }
 
+spec fn are_distinct(rates: [Rate]) -> Bool {
+  every i in 0..rates.size {
+    every j in 0..i { rates[j].field != rates[i].field }
+  }
+}
+
+spec fn has_price(rate: Rate, price: Price) -> Bool {
+  rate.basis is :per_byte(given) | :per_item(given) and given == price
+}
+
+spec fn is_charge_for(
+  charge: Charge,
+  measure: Measure,
+  measures: [Measure],
+  rates: [Rate],
+) -> Bool {
+  charge.field == measure.field()
+    and charge.route == measure.route
+    and charge.max_size == worst_size(measure, measures)
+    and every rate in rates { rate.field != measure.name or has_price(rate, charge.price) }
+}
+
+// One charge for each size that's charged for, in the same order, and no others.
+pub spec fn are_charges_for(charges: [Charge], measures: [Measure], rates: [Rate]) -> Bool {
+  charged = measures.filter(measure => is_charged(measure, rates))
+  charges.size == charged.size
+    and every at, measure in charged { is_charge_for(charges[at], measure, measures, rates) }
+}
+
 // Returns a charge for each size that isn't free, in the order of the type's fields.
 pub fn charges_for(measures: [Measure], rates: [Rate]) -> List<Charge> fails Problem {
   spec is_unbounded = any measure in measures {
@@ -64,10 +93,33 @@ pub fn charges_for(measures: [Measure], rates: [Rate]) -> List<Charge> fails Pro
     }
   }
 
+  claim if succeeds { are_charges_for(result, measures, rates) }
+
+  // No rate is dropped, which would make its field free.
+  claim if succeeds {
+    every rate in rates {
+      rate.basis is :free or any charge in result { has_price(rate, charge.price) }
+    }
+  }
+
   check_limits(measures, rates)
   check_names(measures, rates.map(rate => rate.field))
+  prove are_distinct(rates)
   var charges = List<Charge>()
-  for measure in measures {
+  for at, measure in measures {
+    invariant charges.size == measures[..at].filter(done => is_charged(done, rates)).size
+    invariant every i, done in measures[..at].filter(each_one => is_charged(each_one, rates)) {
+      is_charge_for(charges[i], done, measures, rates)
+    }
+
+    invariant every done in measures[..at] {
+      every rate in rates {
+        rate.field != done.name
+          or rate.basis is :free
+          or any charge in charges { has_price(rate, charge.price) }
+      }
+    }
+
     price = price_for(measure, rates) else continue
     max_size = total_limit(measure, measures) else fail Problem.too_large
     charges.push(Charge { field: measure.field(), route: measure.route, price, max_size })
@@ -79,13 +131,13 @@ pub fn charges_for(measures: [Measure], rates: [Rate]) -> List<Charge> fails Pro
 fn check_limits(measures: [Measure], rates: [Rate]) {
   var unreadable: Problem? = none
   for measure in measures {
-    has_price = rates.any(rate => rate.field == measure.name and rate.basis is not :free)
-    if measure.doubt is some(doubt) and has_price {
+    is_priced = rates.any(rate => rate.field == measure.name and rate.basis is not :free)
+    if measure.doubt is some(doubt) and is_priced {
       unreadable = unreadable else match doubt {
         :condition => :unreadable(measure.name)
         :hidden_claim => :may_be_claimed(measure.name)
       }
-    } else if measure.limit is none and (measure.unit is not :number or has_price) {
+    } else if measure.limit is none and (measure.unit is not :number or is_priced) {
       fail Problem.unbounded(measure.name)
     }
   }
@@ -95,6 +147,10 @@ fn check_limits(measures: [Measure], rates: [Rate]) {
 
 // Each name has to be a size's, and be listed once.
 pub fn check_names(measures: [Measure], names: [Text]) {
+  claim succeeds == every at, name in names {
+    (any measure in measures { measure.name == name }) and not names[..at].has(name)
+  }
+
   for at, name in names {
     if not measures.any(measure => measure.name == name) { fail Problem.unknown_field(name) }
     if names[..at].has(name) { fail Problem.repeated(name) }
@@ -104,6 +160,13 @@ pub fn check_names(measures: [Measure], names: [Text]) {
 // Returns none if the size is free. A forgotten field mustn't be, but a collection's items can go
 // without a rate of their own, since the collection has one.
 fn price_for(measure: Measure, rates: [Rate]) -> Price? {
+  proved require are_distinct(rates)
+
+  claim if succeeds { (result is not none) == is_charged(measure, rates) }
+  claim if succeeds and result is some(price) {
+    every rate in rates { rate.field != measure.name or has_price(rate, price) }
+  }
+
   rate = rates.first_where(each_rate => each_rate.field == measure.name) else {
     if measure.is_item() { return none }
     fail Problem.missing_rate(measure.name)
