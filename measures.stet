@@ -19,7 +19,12 @@ pub type Doubt = condition | hidden_claim
 pub data Measure { name: Text, route: Route, unit: Unit, limit: Size?, doubt: Doubt? = none }
 
 // The command's own field that this size is in.
-pub fn Measure.field(self) -> Str { @name.cut('.').0.cut('[').0 }
+pub fn Measure.field(self) -> Str {
+  claim @name.starts_with(result) and not result.has('.') and not result.has('[')
+  claim result.size == @name.size or @name[result.size] is '.' | '['
+
+  @name.cut('.').0.cut('[').0
+}
 
 // Whether it's the size of a collection's items, and not of a field.
 pub fn Measure.is_item(self) -> Bool { @name.ends_with("[]") }

@@ -67,6 +67,35 @@ pub spec fn are_charges_for(charges: [Charge], measures: [Measure], rates: [Rate
     and every at, measure in charged { is_charge_for(charges[at], measure, measures, rates) }
 }
 
+spec fn is_in_unit(rate: Rate, measure: Measure) -> Bool {
+  not (rate.basis is :per_byte(_) and measure.unit is :items)
+    and not (rate.basis is :per_item(_) and measure.unit is :bytes)
+}
+
+// It has a rate unless it's a collection's items, and that's in the right unit.
+spec fn is_rated(measure: Measure, rates: [Rate]) -> Bool {
+  (measure.name.ends_with("[]") or any rate in rates { rate.field == measure.name })
+    and every rate in rates { rate.field != measure.name or is_in_unit(rate, measure) }
+}
+
+spec fn can_be_counted(measure: Measure, measures: [Measure], rates: [Rate]) -> Bool {
+  not is_charged(measure, rates) or worst_size(measure, measures) <= 1 << 56
+}
+
+// Nothing is wrong with the limits or the rates.
+pub spec fn is_acceptable(measures: [Measure], rates: [Rate]) -> Bool {
+  are_distinct(rates)
+    and (every rate in rates {
+      any measure in measures { measure.name == rate.field }
+    })
+    and every measure in measures {
+      not lacks_limit(measure, rates)
+        and not needs_rewording(measure, rates)
+        and is_rated(measure, rates)
+        and can_be_counted(measure, measures, rates)
+    }
+}
+
 // Returns a charge for each size that isn't free, in the order of the type's fields.
 pub fn charges_for(measures: [Measure], rates: [Rate]) -> List<Charge> fails Problem {
   spec is_unbounded = any measure in measures {
@@ -93,6 +122,7 @@ pub fn charges_for(measures: [Measure], rates: [Rate]) -> List<Charge> fails Pro
     }
   }
 
+  claim succeeds == is_acceptable(measures, rates)
   claim if succeeds { are_charges_for(result, measures, rates) }
 
   // No rate is dropped, which would make its field free.
@@ -162,6 +192,7 @@ pub fn check_names(measures: [Measure], names: [Text]) {
 fn price_for(measure: Measure, rates: [Rate]) -> Price? {
   proved require are_distinct(rates)
 
+  claim succeeds == is_rated(measure, rates)
   claim if succeeds { (result is not none) == is_charged(measure, rates) }
   claim if succeeds and result is some(price) {
     every rate in rates { rate.field != measure.name or has_price(rate, price) }
