@@ -7,6 +7,7 @@ import ./caps
 import ./costs
 import ./gate
 import ./measures
+import ./projections
 import ./rates
 import ./refusals
 
@@ -49,6 +50,15 @@ pub type CommandType<Command> { pub readonly projection: Projection }
 // rate at its field's limit. Every text, collection and integer needs a rate, which may be `free`.
 pub fn register<Command: Measured>(fixed: Time, field_rates: [Rate]) -> CommandType<Command>
     fails Refusal {
+  claim if measures.measures_of<Command>() returns found {
+    succeeds == projections.can_project(fixed, found, field_rates)
+      and if succeeds {
+        projections.is_projection_of(result.projection, fixed, found, field_rates)
+      }
+  } else {
+    fails
+  }
+
   command_type<Command>(fixed, field_rates, [])
 }
 
@@ -68,11 +78,20 @@ fn command_type<Command: Measured>(
   field_rates: [Rate],
   assumed: [Cap],
 ) -> CommandType<Command> {
+  claim if measures.measures_of<Command>() returns found
+      and caps.with_caps(found, assumed) returns capped {
+    succeeds == projections.can_project(fixed, capped, field_rates)
+      and if succeeds {
+        projections.is_projection_of(result.projection, fixed, capped, field_rates)
+      }
+  } else {
+    fails
+  }
+
   name = measures.command_name<Command>
   projection = {
     capped = caps.with_caps(measures.measures_of<Command>(), assumed)
-    charges = rates.charges_for(capped, field_rates)
-    costs.project(name, fixed, charges) else fail Problem.too_large
+    projections.projection_for(name, fixed, capped, field_rates)
   } catch problem {
     fail Refusal { command: name, problem }
   }
@@ -83,6 +102,12 @@ fn command_type<Command: Measured>(
 // Returns what one command costs by the same rates, for comparing them with the times that you
 // measure. It's none if that's too much to count, which takes a field that's over its assumed cap.
 pub fn CommandType.cost_of<Command: Measured>(self, command: Command) -> Time? {
+  spec is_within_limits = every charge in @projection.charges {
+    measures.size_in(command, charge.route) is some(size) and size <= charge.max_size
+  }
+
+  claim if is_within_limits { result is some(cost) and cost <= @projection.cost }
+
   var sizes = List<Size>()
   for charge in @projection.charges { sizes.push(try measures.size_in(command, charge.route)) }
   @projection.cost_at(sizes)

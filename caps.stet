@@ -24,7 +24,7 @@ pub fn with_caps(measures: [Measure], caps: [Cap]) -> List<Measure> fails Proble
     }
   }
 
-  claim if caps.is_empty() { succeeds }
+  claim if caps.is_empty() { succeeds and result == measures }
 
   rates.check_names(measures, caps.map(cap => cap.field))
   var capped = List<Measure>()

@@ -96,6 +96,15 @@ pub spec fn is_acceptable(measures: [Measure], rates: [Rate]) -> Bool {
     }
 }
 
+// What a size adds to a command's cost at its worst, in microseconds.
+pub spec fn worst_part(measure: Measure, measures: [Measure], rates: [Rate]) -> Int {
+  rate = rates.first_where(each_rate => each_rate.field == measure.name) else return 0
+  match rate.basis {
+    :per_byte(price) | :per_item(price) => costs.price_of(price, worst_size(measure, measures))
+    :free => 0
+  }
+}
+
 // Returns a charge for each size that isn't free, in the order of the type's fields.
 pub fn charges_for(measures: [Measure], rates: [Rate]) -> List<Charge> fails Problem {
   spec is_unbounded = any measure in measures {
@@ -125,6 +134,11 @@ pub fn charges_for(measures: [Measure], rates: [Rate]) -> List<Charge> fails Pro
   claim succeeds == is_acceptable(measures, rates)
   claim if succeeds { are_charges_for(result, measures, rates) }
 
+  claim if succeeds {
+    result.sum(charge => costs.price_of(charge.price, charge.max_size))
+      == measures.sum(measure => worst_part(measure, measures, rates))
+  }
+
   // No rate is dropped, which would make its field free.
   claim if succeeds {
     every rate in rates {
@@ -150,6 +164,9 @@ pub fn charges_for(measures: [Measure], rates: [Rate]) -> List<Charge> fails Pro
       }
     }
 
+    invariant charges.sum(charge => costs.price_of(charge.price, charge.max_size))
+      == measures[..at].sum(done => worst_part(done, measures, rates))
+
     price = price_for(measure, rates) else continue
     max_size = total_limit(measure, measures) else fail Problem.too_large
     charges.push(Charge { field: measure.field(), route: measure.route, price, max_size })
@@ -160,7 +177,10 @@ pub fn charges_for(measures: [Measure], rates: [Rate]) -> List<Charge> fails Pro
 
 fn check_limits(measures: [Measure], rates: [Rate]) {
   var unreadable: Problem? = none
-  for measure in measures {
+  for at, measure in measures {
+    invariant (unreadable is none)
+      == every done in measures[..at] { not needs_rewording(done, rates) }
+
     is_priced = rates.any(rate => rate.field == measure.name and rate.basis is not :free)
     if measure.doubt is some(doubt) and is_priced {
       unreadable = unreadable else match doubt {

@@ -1,0 +1,43 @@
+// Joins the steps from a command type's sizes to its projection, and says what they come to.
+
+must only panic explicitly
+
+import ./costs { Projection, Time, longest_time }
+import ./measures { Measure }
+import ./rates { Rate }
+import ./refusals { Problem }
+
+// In microseconds.
+spec fn worst_total(fixed: Time, measures: [Measure], field_rates: [Rate]) -> Int {
+  fixed.micros() + measures.sum(measure => rates.worst_part(measure, measures, field_rates))
+}
+
+pub spec fn can_project(fixed: Time, measures: [Measure], field_rates: [Rate]) -> Bool {
+  rates.is_acceptable(measures, field_rates)
+    and worst_total(fixed, measures, field_rates) <= longest_time.micros()
+}
+
+pub spec fn is_projection_of(
+  projection: Projection,
+  fixed: Time,
+  measures: [Measure],
+  field_rates: [Rate],
+) -> Bool {
+  projection.cost.micros() == worst_total(fixed, measures, field_rates)
+    and rates.are_charges_for(projection.charges, measures, field_rates)
+}
+
+pub fn projection_for(
+  command: Str,
+  fixed: Time,
+  measures: [Measure],
+  field_rates: [Rate],
+) -> Projection fails Problem {
+  claim succeeds == can_project(fixed, measures, field_rates)
+  claim if succeeds {
+    result.command == command and is_projection_of(result, fixed, measures, field_rates)
+  }
+
+  costs.project(command, fixed, rates.charges_for(measures, field_rates))
+    else fail Problem.too_large
+}
