@@ -1,0 +1,93 @@
+#!/usr/bin/env bash
+# However a size is nested, a type's largest command costs exactly its projection.
+#
+# A test can't generate types, so this puts each kind of size in each stack of up to two holders,
+# and a text in each stack of three. It writes out the largest value of each, and works out that
+# value's cost by itself.
+
+set -euo pipefail
+
+# Each has a type, its largest value, that value's cost and the rates. "%" is the field's name.
+sizes=(
+  'Text where it.size <= 5|"abcde"|5|per_byte("%", 1us)'
+  'List<u8> where it.size <= 3|[1, 2, 3]|3|per_byte("%", 1us)'
+  'Int where it <= 11|11|11|per_item("%", 1us)'
+  'i8|127|127|per_item("%", 1us)'
+  'Set<Word> where it.size <= 2|Set.of(words())|22|per_item("%", 7us), per_byte("%[]", 1us)'
+  'Map<Word, Bool> where it.size <= 2|Map.of(words(), word => (word, true))|8|free("%"),
+    per_byte("%[].key", 1us)'
+)
+
+# Each has a type that holds T, its largest value given T's as V, and what it adds to a name. A
+# collection also has its count, and the price of an item in microseconds.
+holders=(
+  'List<T> where it.size <= 3|[V, V, V]|[]|3|1000'
+  '[T; 2]|[V, V]|[]|2|100000'
+  'Map<Bool, T> where it.size <= 2|Map.of_pairs([(false, V), (true, V)])|[].value|2|10000000'
+  'Box<T?>|Box.of(some(V))|'
+  '(Bool, T)|(true, V)|.1'
+  'Holder<T>|Holder { is_set: true, inner: V }|.inner'
+  'Operation<T>|:put(true, V)|.put.1'
+)
+
+types='' checks='' count=0
+
+# Takes a type, its largest value, that value's cost, the rates, and how many holders may go round.
+add_commands() {
+  local id=$((++count)) holder type value step items price
+  types+="type T$id = $1"$'\n'"fn largest_$id() -> T$id { $2 }"$'\n'"data C$id { r: T$id }"$'\n'
+  checks+="  wrong += check(C$id { r: largest_$id() }, [${4//%/r}], $3)"$'\n'
+  if (($5 == 0)); then return; fi
+
+  for holder in "${holders[@]}"; do
+    IFS='|' read -r type value step items price <<< "$holder"
+    local cost=$3 rates=${4//%/%$step}
+    if [[ $items ]]; then
+      cost=$((items * (price + $3)))
+      rates="per_item(\"%\", ${price}us), $rates"
+    fi
+
+    add_commands "${type//T/T$id}" "${value//V/largest_$id()}" $cost "$rates" $(($5 - 1))
+  done
+}
+
+depth=3
+for size in "${sizes[@]}"; do
+  IFS='|' read -r type value cost rates <<< "${size//$'\n   '/}"
+  add_commands "$type" "$value" "$cost" "$rates" $depth
+  depth=2
+done
+
+mkdir -p tmp/shapes
+trap 'rm -r tmp/shapes' EXIT
+cat > tmp/shapes/main.stet <<END
+import admission { Measured, Rate, Share, free, per_byte, per_item, register }
+
+type Word = Text where it.size <= 4
+fn words() -> List<Word> { ["left", "last"] }
+
+data Holder<T> { is_set: Bool, inner: T }
+type Operation<T> = flush | put(Bool, T)
+
+$types
+// Returns 1 if the type is handled wrongly.
+fn check<Command: Measured>(largest: Command, rates: [Rate], micros: Int) -> Int {
+  command_type = register<Command>(0s, rates)
+  projection = command_type.projection
+  cost = command_type.cost_of(largest) else 0s
+  is_right = projection.cost.micros() == micros and cost == projection.cost
+  if is_right and projection.heaviest == Share { field: "r", cost } { return 0 }
+  Console.print("{rates.map(rate => rate.field)} should cost {micros}us")
+  Console.print("  projected: {projection.cost.micros()}us\n  largest: {cost.micros()}us")
+  1
+}
+
+fn main() -> u8 {
+  var wrong = 0
+$checks
+  Console.print("{wrong} of $count command types were handled wrongly")
+  if wrong == 0 { 0 } else { 1 }
+}
+END
+
+stet run tmp/shapes/main.stet
