@@ -96,6 +96,26 @@ test "a condition that lets a large value through isn't taken for a limit" {
   ]
 }
 
+data Conditional {
+  chosen: Text where if it.is_ascii() { it.size <= 5 } else { true },
+  nested: Text where (it.size <= 5 and it.is_ascii()) or it.has('x'),
+  halved: Text where it.size / 2 <= 5,
+  compared: Text,
+  sometimes: Text,
+  relative: Text,
+  is_short: Bool,
+}
+  where (compared.size <= 5) == is_short,
+    not is_short or sometimes.size <= 5,
+    relative.size <= 5 + compared.size
+
+test "nor is a comparison that only holds some of the time" {
+  expect listed<Conditional>()
+    == ["chosen", "nested", "halved", "compared", "sometimes", "relative"].map(
+      name => "{name} bytes ?"
+    )
+}
+
 type Blocks = u16 where it % 512 == 0
 type Short = u16 where it <= 2048
 

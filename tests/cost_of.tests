@@ -89,3 +89,32 @@ test "the prelude's refined integers cost what they ask for" (command: Narrow) {
   expect narrow.cost_of(command) == micros * 1us
   expect micros <= narrow.projection.cost.micros()
 }
+
+type Few = i128 where it <= 1000
+
+data Widths { a: u8, b: u16, c: u32, d: i8, e: i16, f: i32, g: Few }
+
+fn widths_type() -> CommandType<Widths> {
+  register<Widths>(0s, ["a", "b", "c", "d", "e", "f", "g"].map(field => per_item(field, 1us)))
+}
+
+test "an integer of each width costs what it asks for, and nothing if it's negative" (w: Widths) {
+  asked: List<i128> = [w.a, w.b, w.c, w.d, w.e, w.f, w.g]
+  micros = Int(asked.sum(number => max(number, 0)))
+  expect widths_type().cost_of(w) == micros * 1us
+  expect micros <= widths_type().projection.cost.micros()
+}
+
+test "an integer's width limits it to its largest value" {
+  largest = Widths {
+    a: u8.max_value(),
+    b: u16.max_value(),
+    c: u32.max_value(),
+    d: i8.max_value(),
+    e: i16.max_value(),
+    f: i32.max_value(),
+    g: 1000,
+  }
+
+  expect widths_type().cost_of(largest) == widths_type().projection.cost
+}

@@ -95,3 +95,19 @@ test "a refusal says which type and field it's about" {
   expect register<Append>(1ms, []) fails Refusal { command: "Append", .. }
   expect "{refusal}" == "Append can't be registered: payload has no upper limit"
 }
+
+fn reason(problem: Problem) -> Text {
+  "{Refusal { command: "Put", problem }}".trim_prefix("Put can't be registered: ")
+}
+
+test reason {
+  :recursive("")        => "it holds itself, so it has no upper limit"
+  :recursive("next")    => "next holds itself, so it has no upper limit"
+  :skipped("key")       => "key is skipped, so its limit can't be read"
+  :missing_rate("key")  => "key has no rate, and isn't marked as free"
+  :unknown_field("kye") => "it has no text, collection or integer named kye"
+  :repeated("key")      => "key is listed more than once"
+  :wrong_unit("key")    => "the rate for key mixes up bytes and items"
+  :needless_cap("key")  => "key has a limit of its own, so it can't be given a cap"
+  :too_large            => "its worst case is too large to count"
+}
