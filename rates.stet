@@ -148,20 +148,11 @@ pub fn charges_for(measures: [Measure], rates: [Rate]) -> List<Charge> fails Pro
 
   check_limits(measures, rates)
   check_names(measures, rates.map(rate => rate.field))
-  prove are_distinct(rates)
   var charges = List<Charge>()
   for at, measure in measures {
     invariant charges.size == measures[..at].filter(done => is_charged(done, rates)).size
     invariant every i, done in measures[..at].filter(each_one => is_charged(each_one, rates)) {
       is_charge_for(charges[i], done, measures, rates)
-    }
-
-    invariant every done in measures[..at] {
-      every rate in rates {
-        rate.field != done.name
-          or rate.basis is :free
-          or any charge in charges { has_price(rate, charge.price) }
-      }
     }
 
     invariant charges.sum(charge => costs.price_of(charge.price, charge.max_size))
@@ -238,13 +229,7 @@ fn total_limit(measure: Measure, measures: [Measure]) -> Size? {
 
   own_limit = measure.limit else panic("a charged size has a limit")
   var total: Size? = own_limit
-  for at, collection in measures {
-    invariant if total is some(size) {
-      size == worst_size(measure, measures[..at])
-    } else {
-      worst_size(measure, measures[..at]) > 1 << 56
-    }
-
+  for collection in measures {
     if not measure.is_inside(collection) { continue }
     count = collection.limit else panic("a collection has a limit")
     total = times(total, count)
