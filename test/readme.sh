@@ -60,12 +60,20 @@ $(block 4 | sed 's/^/  /')
 END
 expect_output '2.2ms'
 
-block 5 >> package.stet
-if stet build src/main.stet --dev -o banned > log 2>&1; then
-  fail "the ban didn't stop the build"
-fi
+expect_ban() {
+  { cat unlimited; echo "$1"; } > package.stet
+  if stet build src/main.stet --dev -o banned > log 2>&1; then
+    fail "this didn't stop the build: $1"
+  fi
 
-grep -q 'over-limits: .*register_with_assumed_caps' log || fail "$(cat log)"
+  grep -q 'over-limits: .*register_with_assumed_caps' log || fail "$(cat log)"
+}
+
+cp package.stet unlimited
+
+# Any function can be banned by name, but this only catches one that's marked by `weakens`.
+expect_ban $'limits src/main.stet\n  nobody may use other opt-outs'
+expect_ban "$(block 5)"
 
 # The ban leaves plain registration alone.
 block 1 > src/main.stet
