@@ -6,7 +6,7 @@
 - **Does a plain number need a limit?** Only if it's charged for, as a scan's row count is. An id or an offset takes the same room whatever its value.
 - **Is a value checked against an assumed cap?** No. The gate goes by types and never sees a value, so the cap is taken on trust. That's why importers can ban it.
 - **Can a cap stand in for an integer's condition that can't be read?** We say no, since the condition may be a limit that's above the cap. The integer needs a limit that can be read.
-- **What if an integer has a limit that can be read, and a tighter one that can't?** We can't tell that from a test such as `it % 4096 == 0`, so it registers. It's projected from the limit that was read, or from its width if that's lower, which is safe but high.
+- **What if an integer has a limit that can be read, and a tighter one that can't, such as a claim?** We can't tell that from a test such as `it % 4096 == 0`, so it registers. It's projected from the limit that was read, or from its width if that's lower, which is safe but high.
 - **Does time that passes lower the projection?** No, only a command's finishing does. The queue is taken to run one command at a time, in order, and the running one counts in full.
 
 ## Rules that must always hold
@@ -21,7 +21,7 @@
 - A text's or a collection's limit has to be in a `where`, and compare `.size` with a constant that's written out. A limit on `char_count()`, on a sum of sizes or inside a function isn't read, so such a field counts as unlimited.
 - A limit of 2^56 or more is no limit, since every size meets it. So a bare `Size` is treated as a bare `Int` is.
 - If several limits apply, the tightest counts. An integer of up to 32 bits is also limited by its width. The ranges of `Ascii` and `SafeInt` count as widths, and not as limits of the author's.
-- If a type has both a field with no limit and an integer that can't be read, the refusal names the field with no limit.
+- If a type has both a field with no limit and an integer that may have one that can't be read, the refusal names the field with no limit.
 - A claim is never counted as a limit. A text, a collection or a wider integer that has only a claim counts as unlimited, and can be given a cap.
 - A type that holds itself is refused, and so is one whose line skips a field.
 - Each rate's part of a cost is rounded up to a whole microsecond.

@@ -29,7 +29,7 @@ demo/main.stet has more kinds of command. Build it with `stet build demo/main.st
 
 | Call | What it does |
 |-|-|
-| `register<Put>(fixed, rates)` | Works out a type's worst case, which is its `projection`. It fails with a `Refusal` if a field has no upper limit or no rate, or if its limit can't be read. |
+| `register<Put>(fixed, rates)` | Works out a type's worst case, which is its `projection`. It fails with a `Refusal` if a field has no upper limit or no rate, or if it may have a limit that can't be read. |
 | `put.cost_of(command)` | Says what one command costs by the same rates, so that you can compare them with real times. |
 | `Gate<Id>.new(bound)` | Makes an empty gate, for ids of your own. `gate.queued` is its total. |
 | `gate.admit(id, put.projection)` | Returns how long from now the command is projected to finish. It fails with `:late`, whose `heaviest` is the field that contributed most, or with `:id_in_use`. |
@@ -84,15 +84,27 @@ limits src/main.stet
 ```
 
 ## What's proved
+Of the gate, for Int ids:
 - A command with an unused id is admitted exactly when the queued total plus its projected cost is within the bound. A rejection changes nothing.
+- A `Late` has the gate's bound, the time that the command would have finished, and its projection's `command`, `cost` and `heaviest`.
 - The queued total is always the sum of the outstanding commands' projections. Finishing a command takes off its own projection, once, and leaves the others alone. `admit` and `finish` never panic.
-- A projection is the fixed cost plus each rate at its size's limit, rounded up, and sizes within those limits never cost more.
-- A rejection's `heaviest` is a field that contributes at least as much as any other.
-- The check that `register` runs refuses a type as unbounded exactly when a text, a collection or a charged integer was found with no limit, leaving aside a charged integer that was found to be unreadable. Failing that, it refuses the type as unreadable exactly when there's such an integer. A cap never changes a limit that was found.
 
-The gate's proofs are checked for Int ids.
+Of registering, for any command type, **starting from the sizes, names and limits that were found in it:**
+- `register` succeeds exactly when no limit is missing or in doubt, no rate is missing, unknown, repeated or in the wrong unit, and the worst case can be counted.
+- The projection is the fixed cost plus each rate at its size's worst case, rounded up. That's the size's own limit, times that of every collection that its name puts it in. No rate is dropped.
+- If none of a command's charged sizes comes to more than its worst case, `cost_of` is at most the projection.
+- `heaviest` is a field that contributes at least as much as any other, and the first of those that tie. It's none only if no field costs anything.
+- The check that `register` runs refuses a type as `:unbounded` exactly when a text, a collection or a charged integer was found with no limit, leaving aside a charged integer that's in doubt. Failing that, it refuses the type as `:unreadable` or `:may_be_claimed` exactly when there's such an integer. Each of the three names a size that has that problem.
+- A cap fills a limit that's missing, and never changes one that was found.
+
+The proofs of registering are about calls that return, so they don't rule out a panic.
 
 ## What's only tested
-Finding a type's sizes and limits, which integers are unreadable, and a command's own sizes, is only tested. So is the way that `register` joins the steps: matching rates to sizes and sizes to fields, and multiplying a limit by those of the collections around it. Generated commands are compared with costs worked out by hand and with their projection, and the gate is compared with a plain list. test/limits.sh writes an integer's limit in many ways and places, and checks that each is either counted or refused.
+Finding a type's sizes, names and limits, which integers are in doubt, and a command's own sizes, is only tested. So "no command costs more than its projection" rests on that, as well as on the proofs. Also only tested are which other refusal a bad type or cap gets, the wording of messages, and the gate with other ids or with several tasks.
+- Generated commands are compared with costs worked out by hand and with their projection, and the gate is compared with a plain list.
+- test/shapes.sh nests each kind of size in many ways, and checks that each type's largest command costs exactly its projection.
+- test/limits.sh writes an integer's limit in many ways and places, and checks that each is counted or refused as this page says.
+- test/readme.sh runs this page's examples in a project that adds the package, and checks that the ban on assumed caps stops its build.
+- test/misuse.sh checks that the compiler refuses an importer's attempts to make up a projection, or to change a gate's total or bound.
 
-The bound is only as good as your rates, which nothing here can check.
+Nothing here can check that your rates or caps are right, or that the projection that you give `admit` is the queued command's.
