@@ -90,3 +90,33 @@ data ShortRead { offset: u64, length: u16 }
 
 expect cost<WholeBlocks>(charged) == 2200us
 expect cost<ShortRead>(charged) == 325us
+
+data Span { length: u32, padding: u32 }
+type Extent = distinct Span
+fn Extent.length(self) -> Int { Int(@value.length) + @value.padding }
+data ExtentRead { extent: Extent } where extent.length() <= mib
+
+type Lengths = distinct [u32; 1]
+fn Lengths.size(self) -> u32 { @value[0] }
+data GatherRead { lengths: Lengths } where lengths.size() <= mib
+
+data Mapped { map: Bool, bytes: u32 }
+data MappedRead { region: Mapped? } where (region.map(found => found.bytes) else 0) <= mib
+
+fn is_unreadable<Command: Measured>(field: Str, other_rates: [Rate] = []) -> Bool {
+  refusal<Command>(other_rates + [per_byte(field, 2ms, divided_by: mib)])
+    .contains(": {field} has a condition that couldn't be read")
+}
+
+test "a method isn't taken for a field or a count that has its name" {
+  expect is_unreadable<ExtentRead>("extent.padding", [free("extent.length")])
+  expect is_unreadable<GatherRead>("lengths[]", [free("lengths")])
+  expect is_unreadable<MappedRead>("region.bytes")
+}
+
+data Slot { value: ShortRead, length: Bool }
+data SlotRead { slot: Box<Slot?> } where (slot?.value.length else 0) <= 512
+
+test "a field named value isn't taken for what a Box holds" {
+  expect is_unreadable<SlotRead>("slot.value.length", [free("slot.value.offset")])
+}
