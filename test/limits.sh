@@ -65,6 +65,33 @@ other_places=(
   'r[].value|n|data C# { r: Map<Bool, N> where it.size <= 1 and it.all((_, n) => W) }'
 )
 
+# Which integer a condition is about mustn't depend on what things are called. In these places, ID
+# is each of the names that a Box, an optional or a collection has a member by, and one other.
+names=(value map size is_empty length)
+
+# ID is a field on the way to the integer, or beside it.
+field_places=(
+  'r.ID.n|r.ID.n|data T# { ID: Inner<N>, n: Bool }; data C# { r: T# } where W'
+  'r.ID.n|(r?.ID.n else 0)|data T# { ID: Inner<N>, n: Bool }; data C# { r: Box<T#?> } where W'
+  'r.ID.n|(r?.ID.n else 0)|data T# { ID: Inner<N>, n: Bool }; data C# { r: Frozen<T#?> } where W'
+  'r.ID.n|r.value.ID.n|data T# { ID: Inner<N>, n: Bool }; data C# { r: Own<T#> } where W'
+  'r.n|(r.map(x => x.n) else 0)|data T# { ID: Bool, n: N }; data C# { r: T#? } where W'
+  'r.n|r.ID()|type T# { ID: Bool, n: N }; T# is Measured { may read };
+    fn T#.ID(self) -> N { @n }; data C# { r: T# } where W'
+)
+
+# ID is a distinct type's method. It can't be named value, which that type already has.
+record_with_method='data S# { ID: Bool, n: N }; type T# = distinct S#;
+    fn T#.ID(self) -> N { @value.n }'
+
+method_places=(
+  "r.n|r.ID()|$record_with_method; data C# { r: T# } where W"
+  "r.n|r.ID()|$record_with_method; data C# { r: Box<T#> } where W"
+  "r.n|(r?.ID() else 0)|$record_with_method; data C# { r: T#? } where W"
+  'r[]|r.ID()|type T# = distinct [N;1]; fn T#.ID(self) -> N { @value[0] };
+    data C# { r: T# } where W'
+)
+
 # " ^" begins a claim's line.
 claim_places=(
   'n|@n|type C# { pub readonly n: N } ^claim W'
@@ -81,7 +108,7 @@ types='' checks='' count=0
 
 # Given a place, a wording and an Outcome, adds a command type for each of the integers that follow.
 add_types() {
-  IFS='|' read -r field name declarations <<< "$1"
+  IFS='|' read -r field name declarations <<< "${1//$'\n   '/}"
   for integer in "${@:4}"; do
     count=$((count + 1))
     text=${declarations//N/$integer}
@@ -109,6 +136,17 @@ for place in "${other_places[@]}"; do
   done
 done
 
+for id in "${names[@]}"; do
+  for place in "${field_places[@]}"; do
+    add_types "${place//ID/$id}" 'X <= 100' :unreadable u16 Int
+  done
+
+  if [[ $id == value ]]; then continue; fi
+  for place in "${method_places[@]}"; do
+    add_types "${place//ID/$id}" 'X <= 100' :unreadable u16 Int
+  done
+done
+
 for place in "${claim_places[@]}"; do
   add_types "$place" 'X <= 100' :may_be_claimed u16 u32 i32 SafeInt Ascii
   add_types "$place" 'X <= 100' :unbounded Int Size
@@ -126,6 +164,7 @@ fn is_small(n: i128) -> Bool { n <= 100 }
 data Inner<N> { n: N }
 data Valued<N> { value: Bool, n: N }
 data Sized<N> { size: N }
+type Own<T> = distinct T
 type Operation<N> = scan(N) | flush
 
 type Outcome = counted | unreadable | may_be_claimed | unbounded
