@@ -134,6 +134,15 @@ fn Position.with_fields(self, fields: [Text]) -> Position {
   Position { ..self, unread: mentions.among(@unread, fields) }
 }
 
+fn Position.through(self, step: Str) -> Position {
+  Position { ..self, unread: mentions.through(@unread, step) }
+}
+
+// A dot reads through a Box or a Frozen, with or without `.value`.
+fn Position.unboxed(self) -> Position {
+  Position { ..self, unread: @unread.map(steps => mentions.after(steps, "value")) }
+}
+
 fn Position.item(self, suffix: Str = "", index: Int = 0) -> Position {
   Position {
     name: "{@name}[]{suffix}",
@@ -207,11 +216,8 @@ every wrapper of Measured is Measured {
     if Self.facts.nests { fail Problem.recursive(at.name) }
     var inner = at.limited_by("", Self.facts.rules, Self.facts.limits)
 
-    // With no `where`, this is a Box, a Frozen or a distinct type, whose `.value` is what it holds.
-    if Self.facts.rules.is_empty() {
-      inner.unread = inner.unread.map(steps => mentions.after(steps, "value"))
-    }
-
+    // With no `where`, this is a distinct type, which has none of the members of what it holds.
+    if Self.facts.rules.is_empty() { inner = inner.through("value") }
     for _<F> in Self { F.describe(inner, edit found) }
   }
 
@@ -248,11 +254,23 @@ every variant of Measured is Measured {
 }
 
 Optional<T: Measured> is Measured {
-  fn describe(at: Position, edit found: List<Measure>) { T.describe(at, edit found) }
+  fn describe(at: Position, edit found: List<Measure>) { T.describe(at.through("?"), edit found) }
 
   fn size_at(self, route: [Int]) -> Size? {
     if self is some(value) { value.size_at(route) } else { 0 }
   }
+}
+
+Box<T: Measured> is Measured {
+  fn describe(at: Position, edit found: List<Measure>) { T.describe(at.unboxed(), edit found) }
+
+  fn size_at(self, route: [Int]) -> Size? { @value.size_at(route) }
+}
+
+Frozen<T: Measured + Owned> is Measured {
+  fn describe(at: Position, edit found: List<Measure>) { T.describe(at.unboxed(), edit found) }
+
+  fn size_at(self, route: [Int]) -> Size? { @value.size_at(route) }
 }
 
 Text is Measured {

@@ -170,6 +170,27 @@ test "a condition on something else leaves an integer as it was" {
   ]
 }
 
+type Own<T> = distinct T
+
+data Wrapped { maybe: Span?, own: Own<Span>, shared: Frozen<Span?>, counts: Own<[u8?; 2]>? }
+  where maybe?.start != 1,
+    own.value.start != 1,
+    shared.value?.start != 1,
+    counts?.value.is_empty() != true
+
+test "so does one that goes through an optional or a wrapper" {
+  expect listed<Wrapped>() == [
+    "maybe.start number 255 unreadable",
+    "maybe.length number 255",
+    "own.start number 255 unreadable",
+    "own.length number 255",
+    "shared.start number 255 unreadable",
+    "shared.length number 255",
+    "counts items 2",
+    "counts[] number 255",
+  ]
+}
+
 fn Span.is_short(self) -> Bool { @length <= 8 }
 
 data ByMethod { span: Span where it.is_short() }

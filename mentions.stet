@@ -2,16 +2,21 @@
 // the condition says of them, since a constant there is only a name.
 
 // The steps from a value to a part of it that a condition names. With no steps, the condition uses
-// the whole value, and so could limit anything in it.
+// the whole value, and so could limit anything in it. A step is a field's name, "?" for going into
+// an optional, or a method's name with "(" after it, since a method may share a field's name.
 pub type Mention = List<Text>
 
-const between_names = ascii_set_where(c => not (c.is_letter() or c.is_digit() or c is '_' | '.'))
+const between_paths =
+  ascii_set_where(c => not (c.is_letter() or c.is_digit() or c is '_' | '.' | '?' | '('))
 
 // In `range.length <= 8 and is_valid(range)`, the mentions of "range" are ["length"] and [].
 pub fn mentions_of(name: Str, source: Str) -> List<Mention> {
-  // `a?.b` is a step, `a..b` isn't one, and `:a` is a case.
-  code = without_quoted(source).replace("?.", ".").replace("..", " ").replace(" :", " .")
-  paths = code.split_in(between_names).map(path => steps_in(path.trim_prefix("self.")))
+  code = without_quoted(source)
+    .replace("?.", ".?.")
+    .replace("(", "( ")   // A call ends its path.
+    .replace("..", " ")   // `a..b` isn't a step.
+    .replace(" :", " .")  // `:a` is a case.
+  paths = code.split_in(between_paths).map(path => steps_in(path.trim_prefix("self.")))
   inside(paths, name)
 }
 
@@ -32,9 +37,14 @@ pub fn among(mentions: [Mention], fields: [Text]) -> List<Mention> {
   mentions.map(steps => if steps.first() is some(step) and fields.has(step) { steps } else { [] })
 }
 
+// For a value that only one step leads into. Any other, such as a method's, uses all of it.
+pub fn through(mentions: [Mention], step: Str) -> List<Mention> {
+  inside(among(mentions, [Text(step)]), step)
+}
+
 // Whatever a condition does with a collection could limit its items, unless it only counts them.
 pub fn of_items(mentions: [Mention]) -> List<Mention> {
-  among(mentions.filter(steps => steps is not (["size", ..] | ["is_empty"])), [])
+  among(mentions.filter(steps => steps is not (["size", ..] | ["is_empty("])), [])
 }
 
 // Leaves out strings and characters. If a string could have code in it, or has several lines, the

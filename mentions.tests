@@ -1,6 +1,7 @@
 test "a mention has the steps that follow the name" {
   expect mentions_of("range", "range.length <= 8 and is_valid(range)") == [["length"], []]
-  expect mentions_of("r", "self.r.0 < @r?.end") == [["0"], ["end"]]
+  expect mentions_of("r", "self.r.0 < @r?.end") == [["0"], ["?", "end"]]
+  expect mentions_of("r", "r.end(r.end).size < 8") == [["end("], ["end"]]
   expect mentions_of("rows", "n is 0..rows or f(limit:rows)") == [[], []]
 }
 
