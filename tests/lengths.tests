@@ -120,3 +120,10 @@ data SlotRead { slot: Box<Slot?> } where (slot?.value.length else 0) <= 512
 test "a field named value isn't taken for what a Box holds" {
   expect is_unreadable<SlotRead>("slot.value.length", [free("slot.value.offset")])
 }
+
+data NamedRead { name: Text where it.size <= 8, length: u32 }
+  where name != ``it's`` and length <= mib
+
+test "a raw string doesn't hide the limit that follows it" {
+  expect is_unreadable<NamedRead>("length", [free("name")])
+}
