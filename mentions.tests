@@ -31,3 +31,43 @@ test "no quote hides the code that's after it or in it" {
 
   expect mentions_of("rows", source) == [[]]
 }
+
+table Piece    | text: Str {
+  double_quote | `"`
+  single_quote | "'"
+  backtick     | "`"
+  backslash    | `\`
+  brace        | `{`
+  space        | " "
+  word         | "rows"
+}
+
+// Each way that the language has of writing a string or a character.
+type Form = escaped | character | raw | escaped_lines | raw_lines
+data Written { form: Form, pieces: List<Piece> }
+
+fn escaped(pieces: [Piece]) -> Text {
+  pieces
+    .map(piece => match piece {
+      :double_quote | :single_quote | :backslash | :brace => `\` + piece.text
+      :backtick | :space | :word => Text(piece.text)
+    })
+    .join("")
+}
+
+fn Written.source(self) -> Text {
+  raw = @pieces.map(piece => piece.text).join("")
+  run = "`".repeat(raw.count("`") + 1)
+  match @form {
+    :escaped => "\"{escaped(@pieces)}\""
+    :character => "'{escaped([@pieces.first_where(piece => piece is not :word) else :space])}'"
+    :raw => "{run}a{raw}z{run}"
+    :escaped_lines => "\"\"\"\n  a{escaped(@pieces)}\n  \"\"\""
+    :raw_lines => "`\n  a{raw}\n  `"
+  }
+}
+
+test "no string or character hides a mention" (before: Written, after: Written) {
+  source = "a != {before.source()} and rows.count < 5 and b != {after.source()}"
+  expect mentions_of("rows", source).has(["count"])
+}
