@@ -47,9 +47,10 @@ pub fn of_items(mentions: [Mention]) -> List<Mention> {
   among(mentions.filter(steps => steps is not (["size", ..] | ["is_empty("])), [])
 }
 
-// Leaves out strings and characters. If a string could have code in it, or has several lines, the
-// source is kept whole, so that no name is missed.
+// Leaves out strings and characters. If a string could have code in it, has several lines or is in
+// a run of backticks, the source is kept whole, so that no name is missed.
 fn without_quoted(source: Str) -> Text {
+  if source.contains("``") { return source }
   var code = "", quote: Char? = none, is_escaped = false
   for c in source.chars {
     if quote is none {
