@@ -70,6 +70,16 @@ pub restricted fn register_with_assumed_caps<Command: Measured>(
 ) -> CommandType<Command> fails Refusal {
   weakens "Nothing enforces the caps, so a command that's over one can cost more than its projection."
 
+  claim if measures.measures_of<Command>() returns found
+      and caps.with_caps(found, assumed) returns capped {
+    succeeds == projections.can_project(fixed, capped, field_rates)
+      and if succeeds {
+        projections.is_projection_of(result.projection, fixed, capped, field_rates)
+      }
+  } else {
+    fails
+  }
+
   command_type<Command>(fixed, field_rates, assumed)
 }
 

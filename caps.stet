@@ -10,6 +10,15 @@ import ./refusals { Problem }
 // Inside a collection, it's for each item.
 pub data Cap { field: Text, limit: Size }
 
+// Each cap is for a different size, and that size has no limit.
+spec fn are_needed(caps: [Cap], measures: [Measure]) -> Bool {
+  every at, cap in caps {
+    (any measure in measures { measure.name == cap.field })
+      and (every measure in measures { measure.name != cap.field or measure.limit is none })
+      and every earlier in caps[..at] { earlier.field != cap.field }
+  }
+}
+
 // A cap on a size that has a limit is refused. A lower one would put the projection below the cost
 // of values that the type allows.
 pub fn with_caps(measures: [Measure], caps: [Cap]) -> List<Measure> fails Problem {
@@ -24,6 +33,7 @@ pub fn with_caps(measures: [Measure], caps: [Cap]) -> List<Measure> fails Proble
     }
   }
 
+  claim succeeds == are_needed(caps, measures)
   claim if caps.is_empty() { succeeds and result == measures }
 
   rates.check_names(measures, caps.map(cap => cap.field))
