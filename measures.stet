@@ -134,7 +134,7 @@ fn Position.with_fields(self, fields: [Text]) -> Position {
   Position { ..self, unread: mentions.among(@unread, fields) }
 }
 
-fn Position.through(self, step: Str) -> Position {
+fn Position.through(take self, step: Str) -> Position {
   Position { ..self, unread: mentions.through(@unread, step) }
 }
 
