@@ -1,12 +1,15 @@
 # Notes
 
 ## Open questions
+- **Should a variant be projected as its dearest case?** We add up all of its cases, which is safe but high. If it has three cases of 8ms each, it's projected at 24ms, so a 20ms gate rejects it even when it's empty. It's also named as the heaviest field ahead of one that really costs 12ms. One command type for each case avoids both.
+- **Should a charged `SafeInt` with no limit be refused, as a `Size` is?** It isn't, since its range is below 2^56. At 1us an item it's projected at 285 years, so every such command is rejected, and it can't be given a cap.
+- **Should a collection's bare items need a rate?** They don't, since the collection has one. So if a list of 4 MiB payloads has a rate for each item, and `payloads[]` is forgotten, its bytes are free.
 - **Should an integer be limited by its width if its record could have a `claim`?** We say no, to keep rule 6. `type_parts` doesn't show this package a claim, or even whether there is one. It does show that a record has private or readonly fields, which a claim needs. So a charged integer anywhere in such a record needs a limit in a `where`, even if there's no claim, though other integers of up to 32 bits are limited by their width. Asking that of a record also stops the build for a `unique` one whose fields are all `pub`.
 - **Is "at most 500 keys" a limit, if each key can be any length?** We say no. Every text and collection needs a limit, at any depth and even if it's free, since 500 unlimited keys can still be a huge command.
 - **Does a plain number need a limit?** Only if it's charged for, as a scan's row count is. An id or an offset takes the same room whatever its value.
 - **Is a value checked against an assumed cap?** No. The gate goes by types and never sees a value, so the cap is taken on trust. That's why importers can ban it.
 - **Can a cap stand in for an integer's condition that can't be read?** We say no, since the condition may be a limit that's above the cap. The integer needs a limit that can be read.
-- **What if an integer has a limit that can be read, and a tighter one that can't, such as a claim?** We can't tell that from a test such as `it % 4096 == 0`, so it registers. It's projected from the limit that was read, or from its width if that's lower, which is safe but high.
+- **What if an integer has a limit that can be read, and a tighter one that can't, such as a claim?** We can't tell that from a test such as `it % 4096 == 0`, so it registers. It's projected from the limit that was read, or from its width if that's lower, which is safe but high. The second is the one exception to rule 6.
 - **Does time that passes lower the projection?** No, only a command's finishing does. The queue is taken to run one command at a time, in order, and the running one counts in full.
 
 ## Rules that must always hold
@@ -15,18 +18,20 @@
 3. No command is admitted if it's projected to finish past the bound, and none is turned away as late if it's projected to finish within it.
 4. The queued total is always the sum of the projections of the commands that are still outstanding.
 5. A rejection names the field that contributed most, and leaves the queue as it was.
-6. If its author wrote a limit that compares a charged integer with a constant, in a `where` or a `claim`, the type is never silently projected from the integer's width instead.
+6. If its author wrote a limit that compares a charged integer with a constant, in a `where` or a `claim`, the type is never silently projected from the integer's width instead, unless the integer also has a limit that can be read.
 
 ## Other rules
 - A text's or a collection's limit has to be in a `where`, and compare `.size` with a constant that's written out. A limit on `char_count()`, on a sum of sizes or inside a function isn't read, so such a field counts as unlimited.
+- If `and` joins `it.size < n` to another test, it may count as `it.size <= n`, which is safe but one too high.
 - A limit of 2^56 or more is no limit, since every size meets it. So a bare `Size` is treated as a bare `Int` is.
 - If several limits apply, the tightest counts. An integer of up to 32 bits is also limited by its width. The ranges of `Ascii` and `SafeInt` count as widths, and not as limits of the author's.
 - If a type has both a field with no limit and an integer that may have one that can't be read, the refusal names the field with no limit.
-- A claim is never counted as a limit. A text, a collection or a wider integer that has only a claim counts as unlimited, and can be given a cap.
+- A claim is never counted as a limit. A text, a collection or a wider integer that has only a claim counts as unlimited, and can be given a cap. But if a format such as Json can build the record, a claim that names a charged integer counts as a condition that can't be read.
+- A record that skips a field for a format is treated as one with private fields.
+- A word in a condition's string counts as a mention if any of its strings has a brace, several lines or a run of backticks.
 - A type that holds itself is refused, and so is one whose line skips a field.
 - Each rate's part of a cost is rounded up to a whole microsecond.
 - A command type is refused if a rate is missing, misspelled, repeated or in the wrong unit, or if its worst case is over 18,000 years or 2^56 bytes or items.
 - The field that contributed most is one of the command's own, with all that's in it added up. The first one wins a tie. It's named even if the fixed cost or the waiting work is larger, unless no field costs anything.
 - An integer that's charged for and is negative counts as zero, so -1 can't stand for "no limit".
-- A variant is projected as all of its cases together, which can be more than any one value costs.
 - A cap can only be assumed where there's no limit. It's refused on a field that has one, even if that's only an integer's width.

@@ -50,7 +50,7 @@ The gate doesn't hold or run commands, so give `admit` the projection of the one
 
 The `where` can be on the field, its type or its record. A limit of 2^56 or more is no limit, so a `Size` needs one just as an `Int` does. Optionals, Boxes and Frozens are looked through. A field can also be a record, a tuple or a variant, but not a Decimal or a Deque. A record with private fields needs the line `pub Put is Measured { may read }`. A `unique` record needs at least one field that's private or readonly.
 
-What's inside a field needs limits and rates too, by names such as `range.start`, `entries[].value`, `labels[].key` for a Map, and `operation.put.0` for a variant. A collection's bare items, such as `keys[]`, can go without a rate.
+What's inside a field needs limits and rates too, by names such as `range.start`, `entries[].value`, `labels[].key` for a Map, and `operation.put.0` for a variant. A collection's bare items, such as `keys[]`, can go without a rate, and are then free. A variant is projected as all of its cases added together, so give a costly case a command type of its own.
 
 ## Writing an integer's limit
 An integer's limit is read from a condition that only compares that integer with constants that are written out, such as `1 <= it <= 4 * mib`. Put any other test after a comma, and not after `and`. A field's own `where` takes just one condition, so a read of whole blocks needs a type:
@@ -62,9 +62,9 @@ data Scan { rows: Int, bytes: Int } where rows <= 1000, bytes <= mib
 ```
 **If any other condition mentions an integer that's charged for, the integer also needs a limit that can be read.** Otherwise the type is refused as `:unreadable`, even if the condition turns out to be no limit. Neither the integer's width nor a cap will do instead.
 
-A condition mentions an integer if it names it, as `rows <= 1000 and bytes <= mib` and `range.length <= mib` do. It also does if it uses something that holds the integer, as `is_valid(range)` and `lengths.all(n => n <= mib)` do, unless that's only for a collection's `size` or `is_empty()`.
+A condition mentions an integer if it names it, as `rows <= 1000 and bytes <= mib` and `range.length <= mib` do. It also does if it uses something that holds the integer, as `is_valid(range)`, `range.end()` and `lengths.all(n => n <= mib)` do, unless that's only for a collection's `size` or `is_empty()`.
 
-**A `claim` below a record is never read, so write the limit in a `where` as well.** The package can't even tell whether there's a claim, only that a record has the private or readonly fields that one needs. So an integer that's charged for, anywhere in such a record, needs a limit that can be read. Without one it's refused as `:may_be_claimed`, or as `:unbounded` if it's as wide as an `Int`.
+**A `claim` below a record is never read, so write the limit in a `where` as well.** The package can't even tell whether there's a claim, only that a record has the private or readonly fields that one needs. A record that skips a field for a format looks the same. So an integer that's charged for, anywhere in such a record, needs a limit that can be read. Without one it's refused as `:may_be_claimed`, or as `:unbounded` if it's as wide as an `Int`. It's `:unreadable` if a format builds the record and a claim names the integer.
 
 Any other integer of up to 32 bits that no such condition mentions is limited by its width.
 
@@ -89,21 +89,21 @@ Of the gate, for Int ids:
 - A `Late` has the gate's bound, the time that the command would have finished, and its projection's `command`, `cost` and `heaviest`.
 - The queued total is always the sum of the outstanding commands' projections. Finishing a command takes off its own projection, once, and leaves the others alone. `admit` and `finish` never panic.
 
-Of registering, for any command type, **starting from the sizes, names and limits that were found in it:**
+Of registering, **starting from the sizes, names and limits that were found in it:**
 - `register` succeeds exactly when no limit is missing or in doubt, no rate is missing, unknown, repeated or in the wrong unit, and the worst case can be counted.
 - The projection is the fixed cost plus each rate at its size's worst case, rounded up. That's the size's own limit, times that of every collection that its name puts it in. No rate is dropped.
 - If none of a command's charged sizes comes to more than its worst case, `cost_of` is at most the projection.
 - `heaviest` is a field that contributes at least as much as any other, and the first of those that tie. It's none only if no field costs anything.
 - The check that `register` runs refuses a type as `:unbounded` exactly when a text, a collection or a charged integer was found with no limit, leaving aside a charged integer that's in doubt. Failing that, it refuses the type as `:unreadable` or `:may_be_claimed` exactly when there's such an integer. Each of the three names a size that has that problem.
-- A cap fills a limit that's missing, and never changes one that was found.
+- Caps are accepted exactly when each names a different size that has no limit. Each fills that limit and changes no other, and `register_with_assumed_caps` then decides and projects as `register` does.
 
 The proofs of registering are about calls that return, so they don't rule out a panic.
 
 ## What's only tested
-Finding a type's sizes, names and limits, which integers are in doubt, and a command's own sizes, is only tested. So "no command costs more than its projection" rests on that, as well as on the proofs. Also only tested are which other refusal a bad type or cap gets, the wording of messages, and the gate with other ids or with several tasks.
+Finding a type's sizes, names and limits, which integers are in doubt, and a command's own sizes, is only tested. So "no command costs more than its projection" rests on that, as well as on the proofs. Also only tested are the exact amount that `cost_of` returns, which other refusal a bad type or cap gets, the wording of messages, and the gate with other ids or with several tasks.
 - Generated commands are compared with costs worked out by hand and with their projection, and the gate is compared with a plain list.
 - test/shapes.sh nests each kind of size in many ways, and checks that each type's largest command costs exactly its projection.
-- test/limits.sh writes an integer's limit in many ways and places, and checks that each is counted or refused as this page says.
+- test/limits.sh writes an integer's limit in many ways and places, some behind a method that has a field's name, and checks that each is counted or refused as this page says.
 - test/readme.sh runs this page's examples in a project that adds the package, and checks that the ban on assumed caps stops its build.
 - test/misuse.sh checks that the compiler refuses an importer's attempts to make up a projection, or to change a gate's total or bound.
 

@@ -45,6 +45,11 @@ data Worded {
 
 expect listed<Worded>() == ["characters bytes ?", "joined bytes 5"]
 
+data Strict { alone: Text where it.size < 5, joined: Text where it.size < 5 and it.is_ascii() }
+
+// type_parts doesn't say whether a joined limit is written with `<` or `<=`.
+expect listed<Strict>() == ["alone bytes 4", "joined bytes 5"]
+
 data Widest {
   size: Size,
   written: Int where it <= 1 << 56,

@@ -75,3 +75,10 @@ test "a claim that's shown is a condition that can't be read" {
   expect cost<Sent>(charged) fails Refusal { problem: :unreadable("a"), .. }
   expect register<Sent>(1us, [free("a")]).cost_of(Sent { a: 10 }) == 1us
 }
+
+// Skipping a field for a format hides a record's shape, just as a private field does.
+data Cached { a: u8, is_warm: Bool = false }
+Cached is Json { skip is_warm }
+Cached is Measured { may read }
+
+expect cost<Cached>(charged) fails Refusal { problem: :may_be_claimed("a"), .. }
