@@ -5,6 +5,7 @@ import admission { CommandType, Measured, free, per_byte, per_item }
 pub const mib = 1 << 20
 
 pub type Key = Text where 1 <= it.size <= 256
+pub type Blob = List<u8> where it.size <= 4 * mib
 
 pub data Put { key: Key, value: List<u8> where it.size <= 4 * mib }
 pub data MultiGet { keys: List<Key> where it.size <= 500 }

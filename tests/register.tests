@@ -1,5 +1,5 @@
 import admission { Measured, Problem, Rate, Refusal, Share, free, per_byte, per_item, register }
-import ./commands { Key, MultiGet, Ping, Put, Scan, mib }
+import ./commands { Blob, Key, MultiGet, Ping, Put, Scan, mib }
 
 fn problem<Command: Measured>(rates: [Rate]) -> Problem? {
   _ = register<Command>(1ms, rates) catch refusal { return refusal.problem }
@@ -69,6 +69,29 @@ test "a slip in the rates is refused, and doesn't make a field free" {
   expect problem<MultiGet>([per_byte("keys[]", 1us)]) == :missing_rate("keys")
   expect problem<MultiGet>([per_item("keys", 1us)]) is none
   expect problem<Scan>([free("start"), free("is_reversed")]) == :unknown_field("is_reversed")
+}
+
+data PutMany { payloads: List<Blob> where it.size <= 500 }
+
+test "a forgotten rate for a list's items doesn't make them free" {
+  each_item = per_item("payloads", 10us)
+  expect problem<PutMany>([each_item]) == :missing_rate("payloads[]")
+  expect "{Refusal { command: "PutMany", problem: :missing_rate("payloads[]") }}"
+    == "PutMany can't be registered: payloads[] has no rate, and isn't marked as free"
+
+  each_byte = per_byte("payloads[]", 2ms, divided_by: mib)
+  expect register<PutMany>(200us, [each_item, each_byte]).projection.cost == 4_005_200us
+  expect register<PutMany>(200us, [each_item, free("payloads[]")]).projection.cost == 5200us
+}
+
+data Sizes { items: List<Size> where it.size <= 8 }
+data Flags { items: List<Bool> where it.size <= 8 }
+
+test "items need a rate just when a field of their type would" {
+  each_item = per_item("items", 10us)
+  expect problem<Sizes>([each_item]) == :missing_rate("items[]")
+  expect register<Sizes>(200us, [each_item, free("items[]")]).projection.cost == 280us
+  expect register<Flags>(200us, [each_item]).projection.cost == 280us
 }
 
 type Huge = Text where it.size <= 1 << 40
