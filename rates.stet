@@ -139,6 +139,14 @@ pub fn charges_for(measures: [Measure], rates: [Rate]) -> List<Charge> fails Pro
       == measures.sum(measure => worst_part(measure, measures, rates))
   }
 
+  // Nothing that has a size is free unless a rate says so.
+  claim if succeeds {
+    every measure in measures {
+      (any charge in result { charge.route == measure.route })
+        or any rate in rates { rate.field == measure.name and rate.basis is :free }
+    }
+  }
+
   // No rate is dropped, which would make its field free.
   claim if succeeds {
     every rate in rates {

@@ -1,5 +1,6 @@
 #!/usr/bin/env bash
-# However a size is nested, a type's largest command costs exactly its projection.
+# However a size is nested, a type's largest command costs exactly its projection, and the type
+# is refused if any one of its rates is left out.
 #
 # A test can't generate types, so this puts each kind of size in each stack of up to two holders,
 # and a text in each stack of three. It writes out the largest value of each, and works out that
@@ -70,8 +71,21 @@ data Holder<T> { is_set: Bool, inner: T }
 type Operation<T> = flush | put(Bool, T)
 
 $types
+fn is_needed<Command: Measured>(rate: Rate, rates: [Rate]) -> Bool {
+  _ = register<Command>(0s, rates.filter(other => other != rate)) catch refusal {
+    return refusal.problem == :missing_rate(rate.field)
+  }
+
+  false
+}
+
 // Returns 1 if the type is handled wrongly.
 fn check<Command: Measured>(largest: Command, rates: [Rate], micros: Int) -> Int {
+  if rates.first_where(rate => not is_needed<Command>(rate, rates)) is some(rate) {
+    Console.print("{rate.field} should need a rate")
+    return 1
+  }
+
   command_type = register<Command>(0s, rates)
   projection = command_type.projection
   cost = command_type.cost_of(largest) else 0s
