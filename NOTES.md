@@ -3,7 +3,6 @@
 ## Open questions
 - **Should a variant be projected as its dearest case?** We add up all of its cases, which is safe but high. If it has three cases of 8ms each, it's projected at 24ms, so a 20ms gate rejects it even when it's empty. It's also named as the heaviest field ahead of one that really costs 12ms. One command type for each case avoids both.
 - **Should a charged `SafeInt` with no limit be refused, as a `Size` is?** It isn't, since its range is below 2^56. At 1us an item it's projected at 285 years, so every such command is rejected, and it can't be given a cap.
-- **Should a collection's bare items need a rate?** They don't, since the collection has one. So if a list of 4 MiB payloads has a rate for each item, and `payloads[]` is forgotten, its bytes are free.
 - **Should an integer be limited by its width if its record could have a `claim`?** We say no, to keep rule 6. `type_parts` doesn't show this package a claim, or even whether there is one. It does show that a record has private or readonly fields, which a claim needs. So a charged integer anywhere in such a record needs a limit in a `where`, even if there's no claim, though other integers of up to 32 bits are limited by their width. Asking that of a record also stops the build for a `unique` one whose fields are all `pub`.
 - **Is "at most 500 keys" a limit, if each key can be any length?** We say no. Every text and collection needs a limit, at any depth and even if it's free, since 500 unlimited keys can still be a huge command.
 - **Does a plain number need a limit?** Only if it's charged for, as a scan's row count is. An id or an offset takes the same room whatever its value.
@@ -19,6 +18,7 @@
 4. The queued total is always the sum of the projections of the commands that are still outstanding.
 5. A rejection names the field that contributed most, and leaves the queue as it was.
 6. If its author wrote a limit that compares a charged integer with a constant, in a `where` or a `claim`, the type is never silently projected from the integer's width instead, unless the integer also has a limit that can be read.
+7. Nothing that has a size is free unless a rate says so.
 
 ## Other rules
 - A text's or a collection's limit has to be in a `where`, and compare `.size` with a constant that's written out. A limit on `char_count()`, on a sum of sizes or inside a function isn't read, so such a field counts as unlimited.

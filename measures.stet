@@ -26,9 +26,6 @@ pub fn Measure.field(self) -> Str {
   @name.cut('.').0.cut('[').0
 }
 
-// Whether it's the size of a collection's items, and not of a field.
-pub fn Measure.is_item(self) -> Bool { @name.ends_with("[]") }
-
 pub fn Measure.is_inside(self, collection: Measure) -> Bool {
   @name.starts_with("{collection.name}[]")
 }

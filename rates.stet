@@ -72,9 +72,9 @@ spec fn is_in_unit(rate: Rate, measure: Measure) -> Bool {
     and not (rate.basis is :per_item(_) and measure.unit is :bytes)
 }
 
-// It has a rate unless it's a collection's items, and that's in the right unit.
+// It has a rate, and that's in the right unit.
 spec fn is_rated(measure: Measure, rates: [Rate]) -> Bool {
-  (measure.name.ends_with("[]") or any rate in rates { rate.field == measure.name })
+  (any rate in rates { rate.field == measure.name })
     and every rate in rates { rate.field != measure.name or is_in_unit(rate, measure) }
 }
 
@@ -206,8 +206,7 @@ pub fn check_names(measures: [Measure], names: [Text]) {
   }
 }
 
-// Returns none if the size is free. A forgotten field mustn't be, but a collection's items can go
-// without a rate of their own, since the collection has one.
+// Returns none if the size is free. One that was forgotten mustn't be.
 fn price_for(measure: Measure, rates: [Rate]) -> Price? {
   proved require are_distinct(rates)
 
@@ -217,10 +216,8 @@ fn price_for(measure: Measure, rates: [Rate]) -> Price? {
     every rate in rates { rate.field != measure.name or has_price(rate, price) }
   }
 
-  rate = rates.first_where(each_rate => each_rate.field == measure.name) else {
-    if measure.is_item() { return none }
-    fail Problem.missing_rate(measure.name)
-  }
+  rate = rates.first_where(each_rate => each_rate.field == measure.name)
+    else fail Problem.missing_rate(measure.name)
 
   match (rate.basis, measure.unit) {
     (:free, _) => none

@@ -23,7 +23,7 @@ fn offer(edit gate: Gate<Int>, id: Int, projection: Projection) {
 fn main() {
   payload_rates = [free("key"), per_byte("payload", 2ms, divided_by: mib)]
   put = register<Put>(200us, payload_rates)
-  multi_get = register<MultiGet>(100us, [per_item("keys", 10us)])
+  multi_get = register<MultiGet>(100us, [per_item("keys", 10us), free("keys[]")])
   scan = register<Scan>(1ms, [free("start"), per_item("max_rows", 4us)])
   _ = register<Append>(200us, payload_rates) catch refusal { Console.print("{refusal}") }
 

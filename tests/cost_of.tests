@@ -30,6 +30,7 @@ fn mixed_type() -> CommandType<Mixed> {
     per_byte("operations[].put.1", 5us),
     per_item("operations[].scan.rows", 7us),
     per_item("grid", 11us),
+    free("grid[]"),
     per_byte("grid[][]", 13us),
     per_item("labels", 17us),
     per_byte("labels[].key", 19us),

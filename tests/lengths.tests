@@ -39,7 +39,8 @@ test "a Size in a list needs a limit too" {
   rates = [each_item, per_byte("lengths[]", 2ms, divided_by: mib)]
   expect cost<Gather>(rates) fails Refusal { problem: :unbounded("lengths[]"), .. }
   expect cost<Gather>(rates, [Cap { field: "lengths[]", limit: mib }]) == 16_280us
-  expect cost<Gather>([each_item]) == 280us
+  expect cost<Gather>([each_item]) fails Refusal { problem: :missing_rate("lengths[]"), .. }
+  expect cost<Gather>([each_item, free("lengths[]")]) == 280us
 }
 
 fn refusal<Command: Measured>(rates: [Rate], caps: [Cap] = []) -> Text {

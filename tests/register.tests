@@ -67,7 +67,8 @@ test "a slip in the rates is refused, and doesn't make a field free" {
   expect problem<Put>([key, per_item("value", 1us)]) == :wrong_unit("value")
   expect problem<MultiGet>([per_byte("keys", 1us)]) == :wrong_unit("keys")
   expect problem<MultiGet>([per_byte("keys[]", 1us)]) == :missing_rate("keys")
-  expect problem<MultiGet>([per_item("keys", 1us)]) is none
+  expect problem<MultiGet>([per_item("keys", 1us)]) == :missing_rate("keys[]")
+  expect problem<MultiGet>([per_item("keys", 1us), free("keys[]")]) is none
   expect problem<Scan>([free("start"), free("is_reversed")]) == :unknown_field("is_reversed")
 }
 
@@ -99,15 +100,15 @@ data Vast { blobs: List<Huge> where it.size <= 1 << 40 }
 
 test "a worst case that's too large to count is refused" {
   expect problem<Vast>([free("blobs"), per_byte("blobs[]", 1us)]) == :too_large
-  expect problem<Vast>([per_item("blobs", 1h)]) == :too_large
-  expect problem<Vast>([per_item("blobs", 1us)]) is none
+  expect problem<Vast>([per_item("blobs", 1h), free("blobs[]")]) == :too_large
+  expect problem<Vast>([per_item("blobs", 1us), free("blobs[]")]) is none
 }
 
 type NoBlobs = List<Huge> where it.size <= 0
 data Hollow { batches: List<NoBlobs> where it.size <= 1 << 40 }
 
 test "what's in a collection that's always empty costs nothing, however large the other limits" {
-  rates = [free("batches"), per_byte("batches[][]", 1us)]
+  rates = [free("batches"), free("batches[]"), per_byte("batches[][]", 1us)]
   expect register<Hollow>(1us, rates).projection.cost == 1us
 }
 
