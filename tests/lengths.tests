@@ -32,6 +32,17 @@ test "a Size with a limit can't be given a cap" {
   }
 }
 
+data SafeScan { rows: SafeInt }
+data LimitedSafeScan { rows: SafeInt where it <= 1000 }
+
+test "a SafeInt's own range is no limit" {
+  each_row = [per_item("rows", 1us)]
+  expect refusal<SafeScan>(each_row) == "SafeScan can't be registered: rows has no upper limit"
+  expect cost<SafeScan>(each_row, [Cap { field: "rows", limit: 1000 }]) == 1200us
+  expect cost<LimitedSafeScan>(each_row) == 1200us
+  expect cost<SafeScan>([free("rows")]) == 200us
+}
+
 data Gather { lengths: List<Size> where it.size <= 8 }
 
 test "a Size in a list needs a limit too" {
