@@ -1,7 +1,8 @@
 #!/usr/bin/env bash
 # A limit on an integer is counted if it's written as README.md says, and is refused as unreadable
 # if it's written in any other `where`. It's never passed over for the integer's width, or reported
-# as missing. A limit that's only in a claim is refused too.
+# as missing. A limit that's only in a claim is refused too, and so is an integer of over 32 bits
+# that has no limit.
 #
 # A test can't generate types, so this writes a command type for each wording of "at most 100" in
 # each place that a condition can go, with each kind of integer.
@@ -111,8 +112,8 @@ add_types() {
   IFS='|' read -r field name declarations <<< "${1//$'\n   '/}"
   for integer in "${@:4}"; do
     count=$((count + 1))
-    text=${declarations//N/$integer}
-    text=${text//W/${2//X/$name}}
+    text=${declarations//W/${2//X/$name}}
+    text=${text//N/$integer}
     text=${text//#/$count}
     lines=${text// ^/$'\n  '}
     types+=${lines//; /$'\n'}$'\n'
@@ -128,6 +129,10 @@ for place in "${plain_places[@]}"; do
   for wording in "${other_wordings[@]}"; do
     add_types "$place" "$wording" :unreadable "${integers[@]}"
   done
+
+  # An integer isn't limited by a range that the prelude gave it.
+  if [[ $place == *'n != 7' ]]; then continue; fi
+  add_types "$place" 'X >= 1' :unbounded Int u64 i128 Size SafeInt WideInt
 done
 
 for place in "${other_places[@]}"; do
@@ -148,8 +153,8 @@ for id in "${names[@]}"; do
 done
 
 for place in "${claim_places[@]}"; do
-  add_types "$place" 'X <= 100' :may_be_claimed u16 u32 i32 SafeInt Ascii
-  add_types "$place" 'X <= 100' :unbounded Int Size
+  add_types "$place" 'X <= 100' :may_be_claimed u16 u32 i32 Ascii
+  add_types "$place" 'X <= 100' :unbounded Int Size SafeInt
 done
 
 mkdir -p tmp/limits
