@@ -2,7 +2,6 @@
 
 ## Open questions
 - **Should a variant be projected as its dearest case?** We add up all of its cases, which is safe but high. If it has three cases of 8ms each, it's projected at 24ms, so a 20ms gate rejects it even when it's empty. It's also named as the heaviest field ahead of one that really costs 12ms. One command type for each case avoids both.
-- **Should a charged `SafeInt` with no limit be refused, as a `Size` is?** It isn't, since its range is below 2^56. At 1us an item it's projected at 285 years, so every such command is rejected, and it can't be given a cap.
 - **Should an integer be limited by its width if its record could have a `claim`?** We say no, to keep rule 6. `type_parts` doesn't show this package a claim, or even whether there is one. It does show that a record has private or readonly fields, which a claim needs. So a charged integer anywhere in such a record needs a limit in a `where`, even if there's no claim, though other integers of up to 32 bits are limited by their width. Asking that of a record also stops the build for a `unique` one whose fields are all `pub`.
 - **Is "at most 500 keys" a limit, if each key can be any length?** We say no. Every text and collection needs a limit, at any depth and even if it's free, since 500 unlimited keys can still be a huge command.
 - **Does a plain number need a limit?** Only if it's charged for, as a scan's row count is. An id or an offset takes the same room whatever its value.
@@ -24,7 +23,8 @@
 - A text's or a collection's limit has to be in a `where`, and compare `.size` with a constant that's written out. A limit on `char_count()`, on a sum of sizes or inside a function isn't read, so such a field counts as unlimited.
 - If `and` joins `it.size < n` to another test, it may count as `it.size <= n`, which is safe but one too high.
 - A limit of 2^56 or more is no limit, since every size meets it. So a bare `Size` is treated as a bare `Int` is.
-- If several limits apply, the tightest counts. An integer of up to 32 bits is also limited by its width. The ranges of `Ascii` and `SafeInt` count as widths, and not as limits of the author's.
+- If several limits apply, the tightest counts. An integer of up to 32 bits is also limited by its width. The range of `Ascii` counts as a width, and not as a limit of the author's.
+- A `SafeInt` is treated as an `Int` is. Its own range is neither a limit nor a width, so a limit that's written above 2^53 counts in full.
 - If a type has both a field with no limit and an integer that may have one that can't be read, the refusal names the field with no limit.
 - A claim is never counted as a limit. A text, a collection or a wider integer that has only a claim counts as unlimited, and can be given a cap. But if a format such as Json can build the record, a claim that names a charged integer counts as a condition that can't be read.
 - A record that skips a field for a format is treated as one with private fields.

@@ -48,7 +48,7 @@ The gate doesn't hold or run commands, so give `admit` the projection of the one
 | an integer, such as the rows that a scan asks for | `where it <= n`, unless it's free | any of the three, by its value |
 | a Bool, Char, float, Duration or Moment | nothing | left out |
 
-The `where` can be on the field, its type or its record. A limit of 2^56 or more is no limit, so a `Size` needs one just as an `Int` does. Optionals, Boxes and Frozens are looked through. A field can also be a record, a tuple or a variant, but not a Decimal or a Deque. A record with private fields needs the line `pub Put is Measured { may read }`. A `unique` record needs at least one field that's private or readonly.
+The `where` can be on the field, its type or its record. A limit of 2^56 or more is no limit, so a `Size` needs one just as an `Int` does. So does a `SafeInt`. Optionals, Boxes and Frozens are looked through. A field can also be a record, a tuple or a variant, but not a Decimal or a Deque. A record with private fields needs the line `pub Put is Measured { may read }`. A `unique` record needs at least one field that's private or readonly.
 
 What's inside a field needs limits and rates too, by names such as `range.start`, `keys[]` for a collection's bare items, `entries[].value`, `labels[].key` for a Map, and `operation.put.0` for a variant. A variant is projected as all of its cases added together, so give a costly case a command type of its own.
 

@@ -404,7 +404,8 @@ every Whole is Measured {
   fn size_at(self, _route: [Int]) -> Size? { Size.of(max(@widened(), 0)) }
 }
 
-// A command's author didn't write these types' ranges, so they count as widths.
+// A command's author didn't write these types' ranges, so an Ascii's counts as a width, and a
+// SafeInt is treated as an Int.
 Ascii is Measured {
   fn describe(at: Position, edit found: List<Measure>) { found.push(at.integer(0x7f)) }
 
@@ -412,7 +413,7 @@ Ascii is Measured {
 }
 
 SafeInt is Measured {
-  fn describe(at: Position, edit found: List<Measure>) { found.push(at.integer(1 << 53)) }
+  fn describe(at: Position, edit found: List<Measure>) { found.push(at.integer(none)) }
 
   fn size_at(self, _route: [Int]) -> Size? { max(self, 0) }
 }

@@ -171,7 +171,7 @@ test "a condition on something else leaves an integer as it was" {
     "counts items 8",
     "counts[] number 65535",
     "letter number 127",
-    "safe number {1 << 53}",
+    "safe number ?",
   ]
 }
 

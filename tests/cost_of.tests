@@ -82,7 +82,7 @@ test "a command may borrow its data" {
   expect borrowed.cost_of(Borrowed { key: "é", value: "abc".bytes }) == 32us
 }
 
-data Narrow { letter: Ascii, safe: SafeInt }
+data Narrow { letter: Ascii, safe: SafeInt where it <= 1 << 53 }
 
 test "the prelude's refined integers cost what they ask for" (command: Narrow) {
   narrow = register<Narrow>(0s, [per_item("letter", 1us), per_item("safe", 1us)])
