@@ -41,6 +41,12 @@ test "a limit in a where is enough, even if it's the whole width" {
   expect cost<WholeWidth>(charged) == 65_535us
 }
 
+type OverWidth { pub readonly a: u16 where it <= 0x1_0000 }
+
+test "a limit that's above the width isn't enough" {
+  expect cost<OverWidth>(charged) fails Refusal { problem: :may_be_claimed("a"), .. }
+}
+
 // This wouldn't build if its field were only `pub`.
 unique type Once { pub readonly a: u8 where it <= 10 }
 

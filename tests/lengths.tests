@@ -103,6 +103,21 @@ data ShortRead { offset: u64, length: u16 }
 expect cost<WholeBlocks>(charged) == 2200us
 expect cost<ShortRead>(charged) == 325us
 
+data ReadOf<Number> { offset: u64, length: Number }
+
+type Excused = u16 where it <= mib, it <= 4096 and it % 512 == 0
+type Sectors = u16 where it <= 4096, it % 512 == 0
+type AnySectors = u16 where it <= 65535, it % 512 == 0
+type Roomy = u16 where it <= mib
+
+test "a limit that's above the width doesn't excuse one that can't be read" {
+  expect cost<ReadOf<Excused>>(charged) fails Refusal { problem: :unreadable("length"), .. }
+  expect cost<ReadOf<Excused>>(uncharged) == 200us
+  expect cost<ReadOf<Sectors>>(charged) == 208us
+  expect cost<ReadOf<AnySectors>>(charged) == 325us
+  expect cost<ReadOf<Roomy>>(charged) == 325us
+}
+
 data Span { length: u32, padding: u32 }
 type Extent = distinct Span
 fn Extent.length(self) -> Int { Int(@value.length) + @value.padding }
