@@ -123,7 +123,7 @@ add_types() {
 
 for place in "${plain_places[@]}"; do
   for wording in "${plain_wordings[@]}"; do
-    add_types "$place" "$wording" :counted "${integers[@]}"
+    add_types "$place" "$wording" ':counted(100)' "${integers[@]}"
   done
 
   for wording in "${other_wordings[@]}"; do
@@ -157,6 +157,32 @@ for place in "${claim_places[@]}"; do
   add_types "$place" 'X <= 100' :unbounded Int Size SafeInt
 done
 
+# Each has a limit that may not be read, beside the condition W, which is about the width.
+unreadable_places=(
+  'n|it|type T# = N where W, it <= 100 and it % 4 == 0; data C# { n: T# }'
+  'n|it|type T# = N where W; data C# { n: T#? } where (n else 0) <= 100'
+  'n|n|data C# { n: N where it <= computed } where W'
+  'r[]|it|type T# = N where W; data C# { r: [T#;1] } where r[0] <= 100'
+)
+
+claimed_places=(
+  'n|it|type C# { pub readonly n: N where W } ^claim @n <= 100'
+  'r.n|it|type T# = N where W; type C# { pub readonly r: Inner<T#> } ^claim @r.n <= 100'
+)
+
+# A limit counts up to the width. Above that, the type is refused as it would be without the limit.
+for width in u8:255 u16:65535 u32:4294967295 i8:127 i16:32767 i32:2147483647 Ascii:127; do
+  narrow=${width%:*} largest=${width#*:}
+  for place in "${unreadable_places[@]}" "${claimed_places[@]}"; do
+    refused=:unreadable
+    if [[ $place == *^claim* ]]; then refused=:may_be_claimed; fi
+    add_types "$place" "X <= $largest" ":counted($largest)" "$narrow"
+    add_types "$place" "X < $((largest + 1))" ":counted($largest)" "$narrow"
+    add_types "$place" "X <= $((largest + 1))" "$refused" "$narrow"
+    add_types "$place" 'X <= 1 << 40' "$refused" "$narrow"
+  done
+done
+
 mkdir -p tmp/limits
 trap 'rm -r tmp/limits' EXIT
 cat > tmp/limits/main.stet <<END
@@ -172,7 +198,7 @@ data Sized<N> { size: N }
 type Own<T> = distinct T
 type Operation<N> = scan(N) | flush
 
-type Outcome = counted | unreadable | may_be_claimed | unbounded
+type Outcome = counted(Int) | unreadable | may_be_claimed | unbounded
 
 $types
 fn outcome<Command: Measured>(rate: Rate) -> Text {
@@ -186,7 +212,7 @@ fn check<Command: Measured>(field: Str, expected: Outcome, declarations: Str) ->
   charged = outcome<Command>(per_item(field, 1us))
   uncharged = outcome<Command>(free(field))
   is_right = match expected {
-    :counted => charged == "101us"
+    :counted(limit) => charged == "{limit + 1}us"
     :unreadable => charged.contains(": {field} has a condition that couldn't be read")
     :may_be_claimed => charged.contains(": {field} is in a record with private or readonly fields")
     :unbounded => charged.ends_with(": {field} has no upper limit")
