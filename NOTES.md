@@ -7,7 +7,6 @@
 - **Does a plain number need a limit?** Only if it's charged for, as a scan's row count is. An id or an offset takes the same room whatever its value.
 - **Is a value checked against an assumed cap?** No. The gate goes by types and never sees a value, so the cap is taken on trust. That's why importers can ban it.
 - **Can a cap stand in for an integer's condition that can't be read?** We say no, since the condition may be a limit that's above the cap. The integer needs a limit that can be read.
-- **What if an integer has a limit that can be read, and a tighter one that can't, such as a claim?** We can't tell that from a test such as `it % 4096 == 0`, so it registers. It's projected from the limit that was read, or from its width if that's lower, which is safe but high. The second is the one exception to rule 6.
 - **Does time that passes lower the projection?** No, only a command's finishing does. The queue is taken to run one command at a time, in order, and the running one counts in full.
 
 ## Rules that must always hold
@@ -16,7 +15,7 @@
 3. No command is admitted if it's projected to finish past the bound, and none is turned away as late if it's projected to finish within it.
 4. The queued total is always the sum of the projections of the commands that are still outstanding.
 5. A rejection names the field that contributed most, and leaves the queue as it was.
-6. If its author wrote a limit that compares a charged integer with a constant, in a `where` or a `claim`, the type is never silently projected from the integer's width instead, unless the integer also has a limit that can be read.
+6. If its author wrote a limit that compares a charged integer with a constant, in a `where` or a `claim`, the type is never silently projected from the integer's width instead.
 7. Nothing that has a size is free unless a rate says so.
 
 ## Other rules
@@ -25,6 +24,7 @@
 - A limit of 2^56 or more is no limit, since every size meets it. So a bare `Size` is treated as a bare `Int` is.
 - If several limits apply, the tightest counts. An integer of up to 32 bits is also limited by its width. The range of `Ascii` counts as a width, and not as a limit of the author's.
 - A `SafeInt` is treated as an `Int` is. Its own range is neither a limit nor a width, so a limit that's written above 2^53 counts in full.
+- A readable limit within the integer's width counts, even beside a tighter one that can't be read. One that's above the width limits nothing, so it doesn't excuse an unreadable condition or a possible claim.
 - If a type has both a field with no limit and an integer that may have one that can't be read, the refusal names the field with no limit.
 - A claim is never counted as a limit. A text, a collection or a wider integer that has only a claim counts as unlimited, and can be given a cap. But if a format such as Json can build the record, a claim that names a charged integer counts as a condition that can't be read.
 - A record that skips a field for a format is treated as one with private fields.

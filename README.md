@@ -60,11 +60,11 @@ type Length = u32 where it <= mib, it % 4096 == 0
 data Read { offset: u64, length: Length }
 data Scan { rows: Int, bytes: Int } where rows <= 1000, bytes <= mib
 ```
-**If any other condition mentions an integer that's charged for, the integer also needs a limit that can be read.** Otherwise the type is refused as `:unreadable`, even if the condition turns out to be no limit. Neither the integer's width nor a cap will do instead.
+**If any other condition mentions an integer that's charged for, the integer also needs a limit that can be read.** Otherwise the type is refused as `:unreadable`, even if the condition turns out to be no limit. Neither the integer's width nor a cap will do instead, and nor will a limit that's above its width, such as `it <= mib` on a `u16`.
 
 A condition mentions an integer if it names it, as `rows <= 1000 and bytes <= mib` and `range.length <= mib` do. It also does if it uses something that holds the integer, as `is_valid(range)`, `range.end()` and `lengths.all(n => n <= mib)` do, unless that's only for a collection's `size` or `is_empty()`.
 
-**A `claim` below a record is never read, so write the limit in a `where` as well.** The package can't even tell whether there's a claim, only that a record has the private or readonly fields that one needs. A record that skips a field for a format looks the same. So an integer that's charged for, anywhere in such a record, needs a limit that can be read. Without one it's refused as `:may_be_claimed`, or as `:unbounded` if it's as wide as an `Int`. It's `:unreadable` if a format builds the record and a claim names the integer.
+**A `claim` below a record is never read, so write the limit in a `where` as well.** The package can't even tell whether there's a claim, only that a record has the private or readonly fields that one needs. A record that skips a field for a format looks the same. So an integer that's charged for, anywhere in such a record, needs a limit that can be read, and that's within its width. Without one it's refused as `:may_be_claimed`, or as `:unbounded` if it's as wide as an `Int`. It's `:unreadable` if a format builds the record and a claim names the integer.
 
 Any other integer of up to 32 bits that no such condition mentions is limited by its width.
 
@@ -103,7 +103,7 @@ The proofs of registering are about calls that return, so they don't rule out a 
 Finding a type's sizes, names and limits, which integers are in doubt, and a command's own sizes, is only tested. So "no command costs more than its projection" rests on that, as well as on the proofs. Also only tested are the exact amount that `cost_of` returns, which other refusal a bad type or cap gets, the wording of messages, and the gate with other ids or with several tasks.
 - Generated commands are compared with costs worked out by hand and with their projection, and the gate is compared with a plain list.
 - test/shapes.sh nests each kind of size in many ways, and checks that each type's largest command costs exactly its projection, and that each of its rates is needed.
-- test/limits.sh writes an integer's limit in many ways and places, some behind a method that has a field's name, and checks that each is counted or refused as this page says.
+- test/limits.sh writes an integer's limit in many ways and places, some behind a method that has a field's name and some on each side of its width, and checks that each is counted or refused as this page says.
 - test/readme.sh runs this page's examples in a project that adds the package, and checks that the ban on assumed caps stops its build.
 - test/misuse.sh checks that the compiler refuses an importer's attempts to make up a projection, or to change a gate's total or bound.
 

@@ -12,7 +12,7 @@ pub type Unit = bytes | items | number
 // value. In a collection it's 0 for the items or a Map's keys, and 1 for a Map's values.
 pub type Route = List<Int>
 
-// What can't be read, and might limit an integer whose author gave it no limit that can be.
+// What can't be read, and might limit an integer whose author gave it no limit that counts.
 pub type Doubt = condition | hidden_claim
 
 // One size of a command, such as a text's length or a list's count.
@@ -97,15 +97,17 @@ fn Position.measure(self, unit: Unit) -> Measure {
 // `largest` is the most that the integer's width allows, if that limits it.
 fn Position.integer(self, largest: Int?) -> Measure {
   limited = if largest is some(width) { @at_most(width) } else { self }
-  Measure { ..limited.measure(:number), doubt: @doubt(largest is not none) }
+  Measure { ..limited.measure(:number), doubt: @doubt(largest) }
 }
 
+// A limit that's above the width rules out no value, so it doesn't settle a doubt.
+//
 // An integer that has no width to fall back on isn't doubted for a claim. It's refused as unbounded
 // anyway, and a doubt would stop it from being given a cap.
-fn Position.doubt(self, has_width: Bool) -> Doubt? {
-  if @limit is not none { return none }
+fn Position.doubt(self, largest: Int?) -> Doubt? {
+  if @limit is some(limit) and limit <= (largest else limit) { return none }
   if not @unread.is_empty() { return :condition }
-  if @may_be_claimed and has_width { :hidden_claim } else { none }
+  if @may_be_claimed and largest is not none { :hidden_claim } else { none }
 }
 
 fn Position.name_of(self, field: Str) -> Text {

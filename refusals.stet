@@ -16,6 +16,9 @@ pub type Problem =
 
 pub data Refusal { command: Text, problem: Problem }
 
+const width_advice =
+  "The limit only counts if the integer's type can hold it, so a u16's can be at most 65535"
+
 Refusal is Shown {
   fn text(self) -> Text {
     reason = match @problem {
@@ -23,11 +26,12 @@ Refusal is Shown {
       :unreadable(name) =>
         "{name} has a condition that couldn't be read. Give the integer's own type"
           + " a condition that only compares it with a constant that's written out, and put other"
-          + " tests after a comma, as in `type Length = u32 where it <= 65536, it % 4096 == 0`"
+          + " tests after a comma, as in `type Length = u32 where it <= 65536, it % 4096 == 0`."
+          + " {width_advice}"
       :may_be_claimed(name) =>
         "{name} is in a record with private or readonly fields, so it may have a claim that"
           + " couldn't be read. Give the integer a limit in a `where`, as in"
-          + " `length: u32 where it <= 65536`"
+          + " `length: u32 where it <= 65536`. {width_advice}"
       :recursive("") => "it holds itself, so it has no upper limit"
       :recursive(name) => "{name} holds itself, so it has no upper limit"
       :skipped(name) => "{name} is skipped, so its limit can't be read"

@@ -68,7 +68,8 @@ test "a limit that's joined to another test is refused as unreadable" {
   expect refusal<BlockRead>(charged)
     == "BlockRead can't be registered: {unreadable}. Give the integer's own type a condition"
       + " that only compares it with a constant that's written out, and put other tests after a"
-      + " comma, as in `type Length = u32 where it <= 65536, it % 4096 == 0`"
+      + " comma, as in `type Length = u32 where it <= 65536, it % 4096 == 0`."
+      + " The limit only counts if the integer's type can hold it, so a u16's can be at most 65535"
 
   expect refusal<IntBlockRead>(charged).contains(unreadable)
   expect refusal<SizeBlockRead>(charged).contains(unreadable)
