@@ -20,7 +20,8 @@ sizes=(
 )
 
 # Each has a type that holds T, its largest value given T's as V, and what it adds to a name. A
-# collection also has its count, and the price of an item in microseconds.
+# collection also has its count, and the price of an item in microseconds. A variant may have the
+# rates of cheaper cases.
 holders=(
   'List<T> where it.size <= 3|[V, V, V]|[]|3|1000'
   '[T; 2]|[V, V]|[]|2|100000'
@@ -29,20 +30,21 @@ holders=(
   '(Bool, T)|(true, V)|.1'
   'Holder<T>|Holder { is_set: true, inner: V }|.inner'
   'Operation<T>|:put(true, V)|.put.1'
+  'Choice<T>|:chosen(V)|.chosen.0|||per_byte("%.before.0", 1us), per_byte("%.after.0", 1us)'
 )
 
 types='' checks='' count=0
 
 # Takes a type, its largest value, that value's cost, the rates, and how many holders may go round.
 add_commands() {
-  local id=$((++count)) holder type value step items price
+  local id=$((++count)) holder type value step items price others
   types+="type T$id = $1"$'\n'"fn largest_$id() -> T$id { $2 }"$'\n'"data C$id { r: T$id }"$'\n'
   checks+="  wrong += check(C$id { r: largest_$id() }, [${4//%/r}], $3)"$'\n'
   if (($5 == 0)); then return; fi
 
   for holder in "${holders[@]}"; do
-    IFS='|' read -r type value step items price <<< "$holder"
-    local cost=$3 rates=${4//%/%$step}
+    IFS='|' read -r type value step items price others <<< "$holder"
+    local cost=$3 rates=${4//%/%$step}${others:+, $others}
     if [[ $items ]]; then
       cost=$((items * (price + $3)))
       rates="per_item(\"%\", ${price}us), $rates"
@@ -69,6 +71,8 @@ fn words() -> List<Word> { ["left", "last"] }
 
 data Holder<T> { is_set: Bool, inner: T }
 type Operation<T> = flush | put(Bool, T)
+type Short = Text where it.size <= 2
+type Choice<T> = before(Short) | chosen(T) | after(Short)
 
 $types
 fn is_needed<Command: Measured>(rate: Rate, rates: [Rate]) -> Bool {

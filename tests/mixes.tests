@@ -1,0 +1,107 @@
+// Draws the prices of a type with variants in and around collections, and compares its projection
+// with the cost of every command that has all of its sizes at their limits.
+
+import admission { CommandType, Rate, Share, free, per_byte, register }
+
+type Short = Text where it.size <= 3
+type Long = Text where it.size <= 7
+
+type Side = left(Long) | right(Short, Long)
+type Item = pair(Side, Short) | single(Long) | empty
+
+type Cells = List<Side> where it.size <= 2
+type Row = cells(Cells) | note(Long)
+
+type Items = List<Item> where it.size <= 3
+type Rows = List<Row> where it.size <= 2
+type Body = many(Items) | one(Item) | grid(Rows)
+
+data Request { body: Body?, side: Side? }
+
+fn side_sizes(name: Str) -> List<Text> { ["{name}.left.0", "{name}.right.0", "{name}.right.1"] }
+
+fn item_sizes(name: Str) -> List<Text> {
+  side_sizes("{name}.pair.0") + ["{name}.pair.1", "{name}.single.0"]
+}
+
+data DrawnPrice { micros: Int where 0 <= it <= 12, divided_by: Int where 1 <= it <= 30 }
+
+fn request_type(prices: [DrawnPrice; 17]) -> CommandType<Request> {
+  names = item_sizes("body.many.0[]")
+    + item_sizes("body.one.0")
+    + side_sizes("body.grid.0[].cells.0[]")
+    + ["body.grid.0[].note.0"]
+    + side_sizes("side")
+
+  var rates: List<Rate> = [free("body.many.0"), free("body.grid.0"), free("body.grid.0[].cells.0")]
+  for at, price in prices {
+    rates.push(per_byte(names[at], admission.Time(price.micros * 1us), price.divided_by))
+  }
+
+  register<Request>(0s, rates)
+}
+
+const full_sides: List<Side> = [:left("1234567"), :right("123", "1234567")]
+
+const full_items: List<Item> =
+  full_sides.map(side => Item.pair(side, "123")) + [Item.single("1234567"), Item.empty]
+
+fn full_bodies() -> List<Body> {
+  var bodies = full_items.map(item => Body.one(item))
+  for a in full_items {
+    for b in full_items {
+      for c in full_items { bodies.push(:many([a, b, c])) }
+    }
+  }
+
+  var rows: List<Row> = [:note("1234567")]
+  for a in full_sides {
+    for b in full_sides { rows.push(:cells([a, b])) }
+  }
+
+  for a in rows {
+    for b in rows { bodies.push(:grid([a, b])) }
+  }
+
+  bodies
+}
+
+// How far the projection may be above this body's cost, which is 1us for each rate in a variant
+// that's in a collection. It's none for a mix, since the projection goes by a single case.
+fn allowance(body: Body) -> Duration? {
+  match body {
+    :one(_) => 0us
+    :many(items) if items.all(item => item == items[0]) => 5us
+    :grid([:cells([a, b]), second]) if a == b and second == Row.cells([a, b]) => 4us
+    :grid([:note(_), :note(_)]) => 4us
+    else => none
+  }
+}
+
+fn cost(command_type: CommandType<Request>, body: Body?, side: Side?) -> Duration {
+  command_type.cost_of(Request { body, side }) else panic("a cost can be counted")
+}
+
+test "a projection covers every mix, and is the dearest case's cost" (prices: [DrawnPrice; 17]) {
+  requests = request_type(prices)
+  side_share = max(cost(requests, none, full_sides[0]), cost(requests, none, full_sides[1]))
+  body_share = requests.projection.cost - side_share
+  var ceiling = 0s
+  for body in full_bodies() {
+    body_cost = cost(requests, body, none)
+    expect body_cost <= body_share
+    if allowance(body) is some(extra) { ceiling = max(ceiling, body_cost + extra) }
+  }
+
+  expect body_share <= ceiling
+
+  heaviest = max(body_share, side_share)
+  field = if body_share == heaviest { "body" } else { "side" }
+  expect requests.projection.heaviest
+    == if heaviest > 0s { Share { field, cost: admission.Time(heaviest) } } else { none }
+}
+
+test "no command costs more than its projection" (prices: [DrawnPrice; 17], request: Request) {
+  requests = request_type(prices)
+  expect cost(requests, request.body, request.side) <= requests.projection.cost
+}
