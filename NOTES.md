@@ -1,7 +1,6 @@
 # Notes
 
 ## Open questions
-- **Should a variant be projected as its dearest case?** We add up all of its cases, which is safe but high. If it has three cases of 8ms each, it's projected at 24ms, so a 20ms gate rejects it even when it's empty. It's also named as the heaviest field ahead of one that really costs 12ms. One command type for each case avoids both.
 - **Should an integer be limited by its width if its record could have a `claim`?** We say no, to keep rule 6. `type_parts` doesn't show this package a claim, or even whether there is one. It does show that a record has private or readonly fields, which a claim needs. So a charged integer anywhere in such a record needs a limit in a `where`, even if there's no claim, though other integers of up to 32 bits are limited by their width. Asking that of a record also stops the build for a `unique` one whose fields are all `pub`.
 - **Is "at most 500 keys" a limit, if each key can be any length?** We say no. Every text and collection needs a limit, at any depth and even if it's free, since 500 unlimited keys can still be a huge command.
 - **Does a plain number need a limit?** Only if it's charged for, as a scan's row count is. An id or an offset takes the same room whatever its value.
@@ -31,7 +30,8 @@
 - A word in a condition's string counts as a mention if any of its strings has a brace, several lines or a run of backticks.
 - A type that holds itself is refused, and so is one whose line skips a field.
 - Each rate's part of a cost is rounded up to a whole microsecond.
+- A collection's variant gets its extra 1us only for a rate that isn't a whole number of microseconds for each byte or item, and only if more than one of its cases is charged for. It counts toward the field's share.
 - A command type is refused if a rate is missing, misspelled, repeated or in the wrong unit, or if its worst case is over 18,000 years or 2^56 bytes or items.
-- The field that contributed most is one of the command's own, with all that's in it added up. The first one wins a tie. It's named even if the fixed cost or the waiting work is larger, unless no field costs anything.
+- The field that contributed most is one of the command's own, and goes by what it adds to the projection. The first one wins a tie. It's named even if the fixed cost or the waiting work is larger, unless no field costs anything.
 - An integer that's charged for and is negative counts as zero, so -1 can't stand for "no limit".
 - A cap can only be assumed where there's no limit. It's refused on a field that has one, even if that's only an integer's width.

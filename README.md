@@ -50,7 +50,9 @@ The gate doesn't hold or run commands, so give `admit` the projection of the one
 
 The `where` can be on the field, its type or its record. A limit of 2^56 or more is no limit, so a `Size` needs one just as an `Int` does. So does a `SafeInt`. Optionals, Boxes and Frozens are looked through. A field can also be a record, a tuple or a variant, but not a Decimal or a Deque. A record with private fields needs the line `pub Put is Measured { may read }`. A `unique` record needs at least one field that's private or readonly.
 
-What's inside a field needs limits and rates too, by names such as `range.start`, `keys[]` for a collection's bare items, `entries[].value`, `labels[].key` for a Map, and `operation.put.0` for a variant. A variant is projected as all of its cases added together, so give a costly case a command type of its own.
+What's inside a field needs limits and rates too, by names such as `range.start`, `keys[]` for a collection's bare items, `entries[].value`, `labels[].key` for a Map, and `operation.put.0` for a variant.
+
+A variant is projected as its dearest case, at any depth, though every case needs its limits and rates. In a collection, each item counts as the dearest case. A mix of cases can round up more than one case does, so there the projection may be higher by up to 1us for each rate in the variant.
 
 ## Writing an integer's limit
 An integer's limit is read from a condition that only compares that integer with constants that are written out, such as `1 <= it <= 4 * mib`. Put any other test after a comma, and not after `and`. A field's own `where` takes just one condition, so a read of whole blocks needs a type:
@@ -89,10 +91,11 @@ Of the gate, for Int ids:
 - A `Late` has the gate's bound, the time that the command would have finished, and its projection's `command`, `cost` and `heaviest`.
 - The queued total is always the sum of the outstanding commands' projections. Finishing a command takes off its own projection, once, and leaves the others alone. `admit` and `finish` never panic.
 
-Of registering, **starting from the sizes, names and limits that were found in it:**
+Of registering, **starting from the sizes, names, cases and limits that were found in it:**
 - `register` succeeds exactly when no limit is missing or in doubt, no rate is missing, unknown, repeated or in the wrong unit, and the worst case can be counted.
 - The projection is the fixed cost plus each rate at its size's worst case, rounded up. That's the size's own limit, times that of every collection that its name puts it in. No rate is dropped, and no size is free unless a rate says so.
-- If none of a command's charged sizes comes to more than its worst case, `cost_of` is at most the projection.
+- In that sum, a variant whose sizes were found in order counts as its dearest case. The only extra is 1us for each rate that can round, in a collection's variant that has more than one charged case.
+- `cost_of` is at most the projection if none of a command's charged sizes comes to more than its worst case, and each variant is in one case. In a collection it may be any mix of cases, if each case's sizes are within its items' part of their worst case.
 - `heaviest` is a field that contributes at least as much as any other, and the first of those that tie. It's none only if no field costs anything.
 - The check that `register` runs refuses a type as `:unbounded` exactly when a text, a collection or a charged integer was found with no limit, leaving aside a charged integer that's in doubt. Failing that, it refuses the type as `:unreadable` or `:may_be_claimed` exactly when there's such an integer. Each of the three names a size that has that problem.
 - Caps are accepted exactly when each names a different size that has no limit. Each fills that limit and changes no other, and `register_with_assumed_caps` then decides and projects as `register` does.
@@ -100,8 +103,9 @@ Of registering, **starting from the sizes, names and limits that were found in i
 The proofs of registering are about calls that return, so they don't rule out a panic.
 
 ## What's only tested
-Finding a type's sizes, names and limits, which integers are in doubt, and a command's own sizes, is only tested. So "no command costs more than its projection" rests on that, as well as on the proofs. Also only tested are the exact amount that `cost_of` returns, which other refusal a bad type or cap gets, the wording of messages, and the gate with other ids or with several tasks.
+Finding a type's sizes, names, cases and limits, which integers are in doubt, and a command's own sizes, is only tested. So "no command costs more than its projection" rests on that, as well as on the proofs. Also only tested are the exact amount that `cost_of` returns, which other refusal a bad type or cap gets, the wording of messages, and the gate with other ids or with several tasks.
 - Generated commands are compared with costs worked out by hand and with their projection, and the gate is compared with a plain list.
+- With generated prices, every mix of full cases in a type with nested variants is compared with its projection, which also has to be within the allowance of its dearest case.
 - test/shapes.sh nests each kind of size in many ways, and checks that each type's largest command costs exactly its projection, and that each of its rates is needed.
 - test/limits.sh writes an integer's limit in many ways and places, some behind a method that has a field's name and some on each side of its width, and checks that each is counted or refused as this page says.
 - test/readme.sh runs this page's examples in a project that adds the package, and checks that the ban on assumed caps stops its build.

@@ -7,6 +7,7 @@ import ./caps
 import ./costs
 import ./gate
 import ./measures
+import ./mixes
 import ./projections
 import ./rates
 import ./refusals
@@ -47,7 +48,8 @@ pub fn free(field: Str) -> Rate { Rate { field, basis: :free } }
 pub type CommandType<Command> { pub readonly projection: Projection }
 
 // Reads the limits on Command's fields, and works out its worst case: the fixed cost, plus each
-// rate at its field's limit. Every text, collection and integer needs a rate, which may be `free`.
+// rate at its field's limit, with a variant as its dearest case. Every text, collection and integer
+// needs a rate, which may be `free`.
 pub fn register<Command: Measured>(fixed: Time, field_rates: [Rate]) -> CommandType<Command>
     fails Refusal {
   claim if measures.measures_of<Command>() returns found {
@@ -112,9 +114,8 @@ fn command_type<Command: Measured>(
 // Returns what one command costs by the same rates, for comparing them with the times that you
 // measure. It's none if that's too much to count, which takes a field that's over its assumed cap.
 pub fn CommandType.cost_of<Command: Measured>(self, command: Command) -> Time? {
-  spec is_within_limits = every charge in @projection.charges {
-    measures.size_in(command, charge.route) is some(size) and size <= charge.max_size
-  }
+  spec found = @projection.charges.filter_map(charge => measures.size_in(command, charge.route))
+  spec is_within_limits = mixes.can_fit(@projection.charges, found)
 
   claim if is_within_limits { result is some(cost) and cost <= @projection.cost }
 

@@ -2,7 +2,8 @@
 
 must only panic explicitly
 
-import ./measures { Route }
+import ./measures { Case, Route }
+import ./mixes
 
 // Half of a Duration's range, which is about 18,000 years, so that adding two is always exact.
 pub const longest_time = 576_460_752_303_423_488us
@@ -14,7 +15,7 @@ pub type Divisor = Int where it >= 1
 pub data Price { time: Time, divided_by: Divisor }
 
 // A size that's charged for. `field` is the command's own field that it's in.
-pub data Charge { field: Text, route: Route, price: Price, max_size: Size }
+pub data Charge { field: Text, route: Route, cases: List<Case>, price: Price, max_size: Size }
 
 // A field, and the most that it can add to a command's cost.
 pub data Share { field: Text, cost: Time }
@@ -37,16 +38,52 @@ pub spec fn price_of(price: Price, size: Int) -> Int {
   (size * price.time.micros() + price.divided_by - 1) / price.divided_by
 }
 
+// Whether it's in another case of the variant that's at this depth.
+pub spec fn is_rival(charge: Charge, case: Case, depth: Int) -> Bool {
+  charge.cases.get(depth) is some(other) and other.variant == case.variant and other != case
+}
+
+pub spec fn can_round(charge: Charge) -> Bool {
+  charge.max_size > 0 and charge.price.time.micros() % charge.price.divided_by != 0
+}
+
+// How many charges at the start are in the case.
+pub spec fn case_end(charges: [Charge], case: Case, depth: Int) -> Int {
+  charges.find_where(charge => charge.cases.get(depth) != case) else charges.size
+}
+
+// How many charges at the start are in the case, or follow it in its variant's other cases.
+pub spec fn variant_end(charges: [Charge], case: Case, depth: Int) -> Int {
+  split = case_end(charges, case, depth)
+  later = charges[split..]
+  split + (later.find_where(charge => not is_rival(charge, case, depth)) else later.size)
+}
+
+// The charges at their worst, in microseconds. A variant counts as its dearest case. Where a
+// collection's items first have a choice of cases, each rate there that can round adds one more.
+pub spec fn worst_of(charges: [Charge], depth: Int, is_in_mix: Bool) -> Int {
+  decreases (charges.size, (charges.first()?.cases.size else 0) - depth)
+  claim result >= 0
+
+  first = charges.first() else return 0
+  case = first.cases.get(depth)
+    else return price_of(first.price, first.max_size) + worst_of(charges[1..], depth, is_in_mix)
+
+  split = case_end(charges, case, depth)
+  end = variant_end(charges, case, depth)
+  is_mix = not is_in_mix and split < end and case.variant.contains("[]")
+  rounding = if is_mix { charges[..end].count(charge => can_round(charge)) } else { 0 }
+  this_case = worst_of(charges[..split], depth + 1, is_in_mix or is_mix)
+  other_cases = worst_of(charges[split..end], depth, is_in_mix or is_mix)
+  max(this_case, other_cases) + rounding + worst_of(charges[end..], depth, is_in_mix)
+}
+
 pub spec fn worst_cost(fixed: Time, charges: [Charge]) -> Int {
-  fixed.micros() + charges.sum(charge => price_of(charge.price, charge.max_size))
+  fixed.micros() + worst_of(charges, 0, false)
 }
 
 pub spec fn worst_share(field: Str, charges: [Charge]) -> Int {
-  charges.sum(charge => if charge.field == field {
-    price_of(charge.price, charge.max_size)
-  } else {
-    0
-  })
+  worst_of(charges.filter(charge => charge.field == field), 0, false)
 }
 
 // No field can add more than this one does. If there's none, no field can add anything.
@@ -83,6 +120,43 @@ fn add_price(so_far: Time, price: Price, size: Int) -> Time? {
   Time(Int(total) * 1us)
 }
 
+// The most that the charges can come to, with each variant as its dearest case, or none if that's
+// too long for a Time. They're in the type's order, and share their first `depth` cases.
+// allow(deep-input): The depth comes from a type's declaration, and never from a command.
+fn dearest(charges: [Charge], depth: Size = 0, is_in_mix: Bool = false) -> Time? {
+  decreases (charges.size, (charges.first()?.cases.size else 0) - depth)
+  spec exact = worst_of(charges, depth, is_in_mix)
+  claim if result is some(time) { time.micros() == exact } else { exact > longest_time.micros() }
+
+  first = charges.first() else return 0s
+  case = first.cases.get(depth)
+    else return add_price(try dearest(charges[1..], depth, is_in_mix), first.price, first.max_size)
+
+  // The first case's charges end at `split`, and those of its variant's other cases at `end`.
+  split = charges.find_where(charge => charge.cases.get(depth) != case) else charges.size
+  later = charges[split..]
+  end = split + (later.find_where(charge => not charge.rivals(case, depth)) else later.size)
+
+  // A collection's items can be a mix of cases, in which every rate rounds up. That's allowed for
+  // once, at the outermost variant that has a choice.
+  is_mix = not is_in_mix and split < end and case.variant.contains("[]")
+  rounding = if is_mix { charges[..end].count(charge => charge.rounds()) * 1us } else { 0s }
+
+  this_case = try dearest(charges[..split], depth + 1, is_in_mix or is_mix)
+  other_cases = try dearest(charges[split..end], depth, is_in_mix or is_mix)
+  variant = try Time.of(max(this_case, other_cases) + rounding)
+  Time.of(variant + try dearest(charges[end..], depth, is_in_mix))
+}
+
+fn Charge.rivals(self, case: Case, depth: Size) -> Bool {
+  @cases.get(depth) is some(own) and own.variant == case.variant and own.index != case.index
+}
+
+// Whether some size within its limit may cost a fraction of a microsecond.
+fn Charge.rounds(self) -> Bool {
+  @max_size > 0 and @price.time.micros() % @price.divided_by != 0
+}
+
 // Returns none if the worst case is too long for a Time.
 pub fn project(command: Str, fixed: Time, charges: [Charge]) -> Projection? {
   claim (result is none) == (worst_cost(fixed, charges) > longest_time.micros())
@@ -90,13 +164,7 @@ pub fn project(command: Str, fixed: Time, charges: [Charge]) -> Projection? {
     projection.command == command and projection.fixed == fixed and projection.charges == charges
   }
 
-  var cost: Time = fixed
-  for done, charge in charges {
-    invariant cost.micros() == worst_cost(fixed, charges[..done])
-
-    cost = try add_price(cost, charge.price, charge.max_size)
-  }
-
+  cost = try Time.of(fixed + try dearest(charges))
   Projection { command, cost, heaviest: heaviest_field(charges), fixed, charges }
 }
 
@@ -105,40 +173,30 @@ pub fn project(command: Str, fixed: Time, charges: [Charge]) -> Projection? {
 internal fn Projection.cost_at(self, sizes: [Size]) -> Time? {
   require sizes.size == @charges.size
 
-  spec fits = every at, charge in @charges { sizes[at] <= charge.max_size }
-
-  claim if fits { result is some(cost) and cost <= @cost }
+  claim if mixes.can_fit(@charges, sizes) { result is some(cost) and cost <= @cost }
   claim if result is some(cost) {
     cost.micros()
       == @fixed.micros()
         + range_list(0, sizes.size).sum(at => price_of(@charges[at].price, sizes[at]))
   }
 
+  proof mixes.worst_covers(@charges, sizes)
   var total: Time = @fixed
   for at, charge in @charges {
-    invariant if fits { total.micros() <= worst_cost(@fixed, @charges[..at]) }
+    invariant total.micros() == @fixed.micros() + mixes.cost_between(@charges, sizes, 0, at)
 
-    proof more_never_costs_less(charge.price, sizes[at], charge.max_size)
+    proof mixes.splits(@charges, sizes, 0, at + 1, sizes.size)
     total = try add_price(total, charge.price, sizes[at])
   }
 
   total
 }
 
-proof fn more_never_costs_less(price: Price, size: Int, larger: Int) {
-  claim if 0 <= size <= larger { price_of(price, size) <= price_of(price, larger) }
-}
-
 fn share_of(field: Str, charges: [Charge]) -> Share {
   claim result.field == field and result.cost.micros() == worst_share(field, charges)
 
-  var cost: Time = 0s
-  for charge in charges {
-    if charge.field != field { continue }
-    cost = add_price(cost, charge.price, charge.max_size) else panic("a share is within the total")
-  }
-
-  Share { field, cost }
+  own = charges.filter(charge => charge.field == field)
+  Share { field, cost: dearest(own) else panic("a share is within the total") }
 }
 
 // The first field wins a tie. Returns none if no field costs anything.
@@ -147,7 +205,8 @@ fn heaviest_field(charges: [Charge]) -> Share? {
   claim wins_ties(result, charges)
 
   var heaviest: Share? = none
-  for charge in charges {
+  for at, charge in charges {
+    if at > 0 and charges[at - 1].field == charge.field { continue }
     share = share_of(charge.field, charges)
     if share.cost > (heaviest?.cost else 0s) { heaviest = share }
   }

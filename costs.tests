@@ -1,5 +1,5 @@
 fn charge(field: Str, max_size: Size, time: Time, divided_by: Divisor = 1) -> Charge {
-  Charge { field, route: [], price: Price { time, divided_by }, max_size }
+  Charge { field, route: [], cases: [], price: Price { time, divided_by }, max_size }
 }
 
 test "the worst case is the fixed cost plus each size at its limit" {

@@ -15,8 +15,19 @@ pub type Route = List<Int>
 // What can't be read, and might limit an integer whose author gave it no limit that counts.
 pub type Doubt = condition | hidden_claim
 
-// One size of a command, such as a text's length or a list's count.
-pub data Measure { name: Text, route: Route, unit: Unit, limit: Size?, doubt: Doubt? = none }
+// One case of a variant, which has a name such as "operation" or "steps[]".
+pub data Case { variant: Text, index: Int }
+
+// One size of a command, such as a text's length or a list's count. `cases` has those that it's in,
+// from the outermost.
+pub data Measure {
+  name: Text,
+  route: Route,
+  cases: List<Case>,
+  unit: Unit,
+  limit: Size?,
+  doubt: Doubt? = none,
+}
 
 // The command's own field that this size is in.
 pub fn Measure.field(self) -> Str {
@@ -39,6 +50,7 @@ type RealLimit = Size where it < 1 << 56
 data Position {
   name: Text = "",
   route: Route = [],
+  cases: List<Case> = [],
   limit: RealLimit? = none,
   unread: List<Mention> = [],
   may_be_claimed: Bool = false,
@@ -91,7 +103,7 @@ pub fn measures_of<Command: Measured>() -> List<Measure> {
 }
 
 fn Position.measure(self, unit: Unit) -> Measure {
-  Measure { name: @name, route: @route, unit, limit: @limit }
+  Measure { name: @name, route: @route, cases: @cases, unit, limit: @limit }
 }
 
 // `largest` is the most that the integer's width allows, if that limits it.
@@ -124,9 +136,14 @@ fn Position.part(self, name: Str, index: Int) -> Position {
   Position {
     name: @name_of(step),
     route: @route + [index],
+    cases: @cases,
     unread: mentions.inside(@unread, step),
     may_be_claimed: @may_be_claimed,
   }
+}
+
+fn Position.in_case(self, name: Str, index: Int) -> Position {
+  Position { ..@part(name, index), cases: @cases + [Case { variant: @name, index }] }
 }
 
 fn Position.with_fields(self, fields: [Text]) -> Position {
@@ -146,6 +163,7 @@ fn Position.item(self, suffix: Str = "", index: Int = 0) -> Position {
   Position {
     name: "{@name}[]{suffix}",
     route: @route + [index],
+    cases: @cases,
     unread: mentions.of_items(@unread),
     may_be_claimed: @may_be_claimed,
   }
@@ -232,7 +250,7 @@ every variant of Measured is Measured {
     whole = at.with_fields([])
     for case in Self {
       for part<F> in case {
-        F.describe(whole.part(case.name, case.index).part(part.name, part.index), edit found)
+        F.describe(whole.in_case(case.name, case.index).part(part.name, part.index), edit found)
       }
     }
   }

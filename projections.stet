@@ -7,14 +7,10 @@ import ./measures { Measure }
 import ./rates { Rate }
 import ./refusals { Problem }
 
-// In microseconds.
-spec fn worst_total(fixed: Time, measures: [Measure], field_rates: [Rate]) -> Int {
-  fixed.micros() + measures.sum(measure => rates.worst_part(measure, measures, field_rates))
-}
-
 pub spec fn can_project(fixed: Time, measures: [Measure], field_rates: [Rate]) -> Bool {
   rates.is_acceptable(measures, field_rates)
-    and worst_total(fixed, measures, field_rates) <= longest_time.micros()
+    and rates.charges_for(measures, field_rates) returns charges
+    and costs.worst_cost(fixed, charges) <= longest_time.micros()
 }
 
 pub spec fn is_projection_of(
@@ -23,7 +19,7 @@ pub spec fn is_projection_of(
   measures: [Measure],
   field_rates: [Rate],
 ) -> Bool {
-  projection.cost.micros() == worst_total(fixed, measures, field_rates)
+  projection.cost.micros() == costs.worst_cost(fixed, projection.charges)
     and rates.are_charges_for(projection.charges, measures, field_rates)
 }
 

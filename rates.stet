@@ -56,6 +56,7 @@ spec fn is_charge_for(
 ) -> Bool {
   charge.field == measure.field()
     and charge.route == measure.route
+    and charge.cases == measure.cases
     and charge.max_size == worst_size(measure, measures)
     and every rate in rates { rate.field != measure.name or has_price(rate, charge.price) }
 }
@@ -96,15 +97,6 @@ pub spec fn is_acceptable(measures: [Measure], rates: [Rate]) -> Bool {
     }
 }
 
-// What a size adds to a command's cost at its worst, in microseconds.
-pub spec fn worst_part(measure: Measure, measures: [Measure], rates: [Rate]) -> Int {
-  rate = rates.first_where(each_rate => each_rate.field == measure.name) else return 0
-  match rate.basis {
-    :per_byte(price) | :per_item(price) => costs.price_of(price, worst_size(measure, measures))
-    :free => 0
-  }
-}
-
 // Returns a charge for each size that isn't free, in the order of the type's fields.
 pub fn charges_for(measures: [Measure], rates: [Rate]) -> List<Charge> fails Problem {
   spec is_unbounded = any measure in measures {
@@ -134,11 +126,6 @@ pub fn charges_for(measures: [Measure], rates: [Rate]) -> List<Charge> fails Pro
   claim succeeds == is_acceptable(measures, rates)
   claim if succeeds { are_charges_for(result, measures, rates) }
 
-  claim if succeeds {
-    result.sum(charge => costs.price_of(charge.price, charge.max_size))
-      == measures.sum(measure => worst_part(measure, measures, rates))
-  }
-
   // Nothing that has a size is free unless a rate says so.
   claim if succeeds {
     every measure in measures {
@@ -163,12 +150,15 @@ pub fn charges_for(measures: [Measure], rates: [Rate]) -> List<Charge> fails Pro
       is_charge_for(charges[i], done, measures, rates)
     }
 
-    invariant charges.sum(charge => costs.price_of(charge.price, charge.max_size))
-      == measures[..at].sum(done => worst_part(done, measures, rates))
-
     price = price_for(measure, rates) else continue
     max_size = total_limit(measure, measures) else fail Problem.too_large
-    charges.push(Charge { field: measure.field(), route: measure.route, price, max_size })
+    charges.push(Charge {
+      field: measure.field(),
+      route: measure.route,
+      cases: measure.cases,
+      price,
+      max_size,
+    })
   }
 
   charges

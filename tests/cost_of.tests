@@ -68,8 +68,8 @@ test "no value of a type costs more than its projection" (command: Mixed) {
   expect plain_micros(command) <= command_type.projection.cost.micros()
 }
 
-test "a projection counts every case of a variant, and nothing more" {
-  operations = 3 * (2 + 3 * 4 + 5 * 4 + 7 * 9)
+test "a projection counts the dearest case of a variant, and nothing more" {
+  operations = 3 * (2 + max(3 * 4 + 5 * 4, 7 * 9))
   collections = 2 * (11 + 13 * 8) + 2 * (17 + 19 * 4 + 23 * 4) + 2 * (29 + 31 * 4)
   others = 37 * 4 + 41 * 255 + 43 * 4
   expect mixed_type().projection.cost.micros() == 1000 + operations + collections + others
