@@ -185,7 +185,7 @@ internal fn Projection.cost_at(self, sizes: [Size]) -> Time? {
   for at, charge in @charges {
     invariant total.micros() == @fixed.micros() + mixes.cost_between(@charges, sizes, 0, at)
 
-    proof mixes.splits(@charges, sizes, 0, at + 1, sizes.size)
+    proof mixes.sums_split(@charges, sizes, 0, at + 1, sizes.size)
     total = try add_price(total, charge.price, sizes[at])
   }
 

@@ -1,5 +1,5 @@
 // Says which sizes one command can have together, given that each value of a variant is in just one
-// case.
+// case, and proves that those never cost more than the worst case. None of this is built.
 
 import ./costs { Charge }
 import ./measures { Case }
@@ -64,6 +64,7 @@ pub spec fn cost_between(charges: [Charge], sizes: [Size], from: Int, to: Int) -
   range_list(from, to).sum(at => costs.price_of(charges[at].price, sizes[at]))
 }
 
+// No mix of cases costs more than the worst case that a projection counts.
 pub proof fn worst_covers(charges: [Charge], sizes: [Size]) {
   claim if can_fit(charges, sizes) {
     cost_between(charges, sizes, 0, charges.size) <= costs.worst_of(charges, 0, false)
@@ -78,6 +79,8 @@ pub proof fn worst_covers(charges: [Charge], sizes: [Size]) {
   }
 }
 
+// This and `inside_mix` take the charges apart as `worst_of` does. Outside a mix, only one case of
+// a variant has any size.
 proof fn outside_mix(
   charges: [Charge],
   sizes: [Size],
@@ -96,7 +99,7 @@ proof fn outside_mix(
   case = first.cases.get(depth) else {
     span = layout.spans[from]
     within_worst(first, sizes[from], span.end - span.start, layout.length)
-    splits(charges, sizes, from, from + 1, to)
+    sums_split(charges, sizes, from, from + 1, to)
     prove run[1..] == charges[from + 1..to]
     outside_mix(charges, sizes, layout, from + 1, to, depth)
     return
@@ -104,32 +107,27 @@ proof fn outside_mix(
 
   split = from + costs.case_end(run, case, depth)
   end = from + costs.variant_end(run, case, depth)
-  runs(charges, from, to, case, depth)
-  splits(charges, sizes, from, split, end)
-  splits(charges, sizes, from, end, to)
-  apart(charges, sizes, layout, from, split, end, case, depth)
+  sums_split(charges, sizes, from, split, end)
+  rivals_are_apart(charges, sizes, layout, from, split, end, case, depth)
   outside_mix(charges, sizes, layout, end, to, depth)
   if split < end and case.variant.contains("[]") {
     middle = last_end(layout.spans, from, split, 0)
     inside_mix(charges, sizes, layout, from, split, depth + 1, 0, middle)
     inside_mix(charges, sizes, layout, split, end, depth, middle, layout.length)
-    dearer(
-      cost_between(charges, sizes, from, end) - roundings(charges, from, end),
-      costs.worst_of(charges[from..split], depth + 1, true),
-      costs.worst_of(charges[split..end], depth, true),
-      0,
-      middle,
-      layout.length,
-    )
+    this_case = costs.worst_of(charges[from..split], depth + 1, true)
+    other_cases = costs.worst_of(charges[split..end], depth, true)
+    dearer_covers_both(this_case, other_cases, 0, middle, layout.length)
+    unrounded = cost_between(charges, sizes, from, end) - roundings(charges, from, end)
+    cancel(unrounded, max(this_case, other_cases), layout.length)
   } else {
-    prove (every at in from..split { sizes[at] == 0 }) or every at in split..end { sizes[at] == 0 }
-    unused(charges, sizes, from, split)
-    unused(charges, sizes, split, end)
+    unused_is_free(charges, sizes, from, split)
+    unused_is_free(charges, sizes, split, end)
     outside_mix(charges, sizes, layout, from, split, depth + 1)
     outside_mix(charges, sizes, layout, split, end, depth)
   }
 }
 
+// Rounding aside, the items from `low` to `high` cost at most their part of the dearest case.
 proof fn inside_mix(
   charges: [Charge],
   sizes: [Size],
@@ -155,7 +153,7 @@ proof fn inside_mix(
   case = first.cases.get(depth) else {
     span = layout.spans[from]
     within_part(first, sizes[from], span.end - span.start, high - low, layout.length)
-    splits(charges, sizes, from, from + 1, to)
+    sums_split(charges, sizes, from, from + 1, to)
     prove run[1..] == charges[from + 1..to]
     inside_mix(charges, sizes, layout, from + 1, to, depth, low, high)
     return
@@ -163,28 +161,25 @@ proof fn inside_mix(
 
   split = from + costs.case_end(run, case, depth)
   end = from + costs.variant_end(run, case, depth)
-  runs(charges, from, to, case, depth)
-  splits(charges, sizes, from, split, end)
-  splits(charges, sizes, from, end, to)
-  apart(charges, sizes, layout, from, split, end, case, depth)
+  variant_splits(charges, from, to, case, depth)
+  sums_split(charges, sizes, from, split, end)
+  sums_split(charges, sizes, from, end, to)
   middle = last_end(layout.spans, from, split, low)
   inside_mix(charges, sizes, layout, from, split, depth + 1, low, middle)
   inside_mix(charges, sizes, layout, split, end, depth, middle, high)
   inside_mix(charges, sizes, layout, end, to, depth, low, high)
-  dearer(
-    0,
-    costs.worst_of(charges[from..split], depth + 1, true),
-    costs.worst_of(charges[split..end], depth, true),
-    low,
-    middle,
-    high,
-  )
+  this_case = costs.worst_of(charges[from..split], depth + 1, true)
+  other_cases = costs.worst_of(charges[split..end], depth, true)
+  dearer_covers_both(this_case, other_cases, low, middle, high)
 }
 
-proof fn dearer(cost: Int, a: Int, b: Int, low: Int, middle: Int, high: Int) {
+proof fn dearer_covers_both(a: Int, b: Int, low: Int, middle: Int, high: Int) {
   require low <= middle <= high
   claim (middle - low) * a + (high - middle) * b <= (high - low) * max(a, b)
-  claim if high > low and cost * (high - low) <= (high - low) * max(a, b) { cost <= max(a, b) }
+}
+
+proof fn cancel(a: Int, b: Int, factor: Int) {
+  claim if factor > 0 and a * factor <= factor * b { a <= b }
 }
 
 spec fn roundings(charges: [Charge], from: Int, to: Int) -> Int {
@@ -193,6 +188,7 @@ spec fn roundings(charges: [Charge], from: Int, to: Int) -> Int {
   charges[from..to].count(charge => costs.can_round(charge))
 }
 
+// Where the last of these spans ends, or `low` if that's later.
 spec fn last_end(spans: [Span], from: Int, to: Int, low: Int) -> Int {
   require 0 <= from <= to <= spans.size
   decreases to - from
@@ -202,7 +198,7 @@ spec fn last_end(spans: [Span], from: Int, to: Int, low: Int) -> Int {
   if from == to { low } else { max(last_end(spans, from, to - 1, low), spans[to - 1].end) }
 }
 
-proof fn runs(charges: [Charge], from: Int, to: Int, case: Case, depth: Int) {
+proof fn variant_splits(charges: [Charge], from: Int, to: Int, case: Case, depth: Int) {
   require 0 <= from < to <= charges.size, charges[from].cases.get(depth) == case
 
   spec run = charges[from..to]
@@ -216,7 +212,7 @@ proof fn runs(charges: [Charge], from: Int, to: Int, case: Case, depth: Int) {
   claim run[end - from..] == charges[end..to] and run[..end - from] == charges[from..end]
 }
 
-proof fn apart(
+proof fn rivals_are_apart(
   charges: [Charge],
   sizes: [Size],
   layout: Layout,
@@ -237,7 +233,7 @@ proof fn apart(
   }
 }
 
-pub proof fn splits(charges: [Charge], sizes: [Size], from: Int, at: Int, to: Int) {
+pub proof fn sums_split(charges: [Charge], sizes: [Size], from: Int, at: Int, to: Int) {
   require 0 <= from <= at <= to <= charges.size, sizes.size == charges.size
   claim cost_between(charges, sizes, from, to)
     == cost_between(charges, sizes, from, at) + cost_between(charges, sizes, at, to)
@@ -245,7 +241,7 @@ pub proof fn splits(charges: [Charge], sizes: [Size], from: Int, at: Int, to: In
   claim roundings(charges, from, to) == roundings(charges, from, at) + roundings(charges, at, to)
 }
 
-proof fn unused(charges: [Charge], sizes: [Size], from: Int, to: Int) {
+proof fn unused_is_free(charges: [Charge], sizes: [Size], from: Int, to: Int) {
   require 0 <= from <= to <= charges.size, sizes.size == charges.size
   claim if every at in from..to { sizes[at] == 0 } { cost_between(charges, sizes, from, to) == 0 }
 }
@@ -253,10 +249,9 @@ proof fn unused(charges: [Charge], sizes: [Size], from: Int, to: Int) {
 proof fn within_worst(charge: Charge, size: Int, part: Int, length: Int) {
   require size >= 0, 0 <= part <= length, length >= 1, size * length <= charge.max_size * part
   claim costs.price_of(charge.price, size) <= costs.price_of(charge.price, charge.max_size)
-
-  prove size <= charge.max_size
 }
 
+// A price that's rounded up is less than 1us over the exact one.
 proof fn within_part(charge: Charge, size: Int, part: Int, room: Int, length: Int) {
   require size >= 0, 0 <= part <= room, length >= 1, size * length <= charge.max_size * part
 
@@ -268,9 +263,6 @@ proof fn within_part(charge: Charge, size: Int, part: Int, room: Int, length: In
   time = charge.price.time.micros()
   divisor = charge.price.divided_by
   prove cost * divisor <= size * time
-  prove charge.max_size * time <= worst * divisor
   prove cost * divisor * length <= size * time * length
-  prove size * length * time <= charge.max_size * part * time
   prove charge.max_size * time * part <= worst * divisor * part
-  prove cost * length <= worst * part
 }
