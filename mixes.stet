@@ -120,8 +120,8 @@ proof fn outside_mix(
     unrounded = cost_between(charges, sizes, from, end) - roundings(charges, from, end)
     cancel(unrounded, max(this_case, other_cases), layout.length)
   } else {
-    unused_is_free(charges, sizes, from, split)
-    unused_is_free(charges, sizes, split, end)
+    unused_is_free(charges, sizes, from, split)  // Either this case has no sizes,
+    unused_is_free(charges, sizes, split, end)   // or none of the others has.
     outside_mix(charges, sizes, layout, from, split, depth + 1)
     outside_mix(charges, sizes, layout, split, end, depth)
   }

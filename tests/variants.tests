@@ -64,3 +64,41 @@ test "a mix of cases can round up more than one case does" {
   expect touches.cost_of(Touches { all: [:read("a"), :drop("b")] }) == 202us
   expect 202us <= touches.projection.cost <= 203us
 }
+
+type Log = line(Key) | flush
+data Logs { all: List<Log> where it.size <= 2 }
+data NoTouches { all: List<Touch> where it.size <= 0 }
+
+test "nothing is added where a mix can't round up more" {
+  read = bytes("all[].read.0")
+  expect register<Logs>(0s, [free("all"), bytes("all[].line.0")]).projection.cost == 1us
+  expect register<Touches>(0s, [free("all"), read, free("all[].drop.0")]).projection.cost == 1us
+  expect register<NoTouches>(0s, [free("all"), read, bytes("all[].drop.0")]).projection.cost == 0s
+
+  whole = [free("all"), per_byte("all[].read.0", 2us), per_byte("all[].drop.0", 3us)]
+  expect register<Touches>(0s, whole).projection.cost == 96us
+}
+
+type Upload = whole(Blob) | streamed(List<u8>)
+data Store { upload: Upload }
+
+test "every case still needs its limits, and a cap counts toward its own case" {
+  rates = [bytes("upload.whole.0"), bytes("upload.streamed.0")]
+  expect register<Store>(0s, rates) fails Refusal { problem: :unbounded("upload.streamed.0"), .. }
+  cap = admission.Cap { field: "upload.streamed.0", limit: 5 * mib }
+  expect admission.register_with_assumed_caps<Store>(0s, rates, [cap]).projection.cost == 10ms
+}
+
+type Vast = Int where it <= 1 << 55
+type Ages = past(Vast) | future(Vast)
+data Survey { ages: Ages }
+
+test "a worst case is only too large to count if one case is" {
+  past = per_item("ages.past.0", 16us)
+  survey = register<Survey>(0s, [past, per_item("ages.future.0", 16us)])
+  expect survey.projection.cost.micros() == 1 << 59
+  expect register<Survey>(0s, [past, per_item("ages.future.0", 17us)]) fails Refusal {
+    problem: :too_large,
+    ..,
+  }
+}
