@@ -48,7 +48,7 @@ The gate doesn't hold or run commands, so give `admit` the projection of the one
 | an integer, such as the rows that a scan asks for | `where it <= n`, unless it's free | any of the three, by its value |
 | a Bool, Char, float, Duration or Moment | nothing | left out |
 
-The `where` can be on the field, its type or its record. A limit of 2^56 or more is no limit, so a `Size` needs one just as an `Int` does. So does a `SafeInt`. Optionals, Boxes and Frozens are looked through. A field can also be a record, a tuple or a variant, but not a Decimal or a Deque. A record with private fields needs the line `pub Put is Measured { may read }`. A `unique` record needs at least one field that's private or readonly.
+The `where` can be on the field, its type or its record. A limit of 2^56 or more is no limit, so a `Size` needs one just as an `Int` does. So does a `SafeInt`. Optionals, Boxes and Frozens are looked through. A field can also be a record, a tuple or a variant, but not a Decimal or a Deque. A record with private fields needs the line `pub Put is Measured { may read }`. A `unique` record needs at least one field that's private or readonly, or it doesn't build, so write `pub readonly` on one.
 
 What's inside a field needs limits and rates too, by names such as `range.start`, `keys[]` for a collection's bare items, `entries[].value`, `labels[].key` for a Map, and `operation.put.0` for a variant.
 
@@ -109,6 +109,6 @@ Finding a type's sizes, names, cases and limits, which integers are in doubt, an
 - test/shapes.sh nests each kind of size in many ways, and checks that each type's largest command costs exactly its projection, and that each of its rates is needed.
 - test/limits.sh writes an integer's limit in many ways and places, some behind a method that has a field's name and some on each side of its width, and checks that each is counted or refused as this page says.
 - test/readme.sh runs this page's examples in a project that adds the package, and checks that the ban on assumed caps stops its build.
-- test/misuse.sh checks that the compiler refuses an importer's attempts to make up a projection, or to change a gate's total or bound.
+- test/misuse.sh checks that the compiler refuses an importer's attempts to make up a projection, or to change a gate's total or bound, and that a `unique` record whose fields are all `pub` doesn't build.
 
 Nothing here can check that your rates or caps are right, or that the projection that you give `admit` is the queued command's.

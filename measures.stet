@@ -59,6 +59,10 @@ data Position {
 // type_parts doesn't show a record's claims to a trait that only reads. But a claim can only be
 // about private or readonly fields, and a record that has those has no shape for a trait that
 // builds. So this one builds nothing, and is only asked which of its blocks a type fits.
+//
+// A `unique` record whose fields are all `pub` fits the first block, which stops the build. No
+// block can single it out, and a trait that only reads can't tell a readonly field from a `pub`
+// one.
 trait Openness builds { internal const can_have_claim: Bool }
 
 every record of Anything is Openness {

@@ -74,6 +74,10 @@ refused private-field 'gate.outstanding.clear()'
 # The function that takes caps without being marked is private.
 refused not-public 'put = admission.command_type<Put>(0s, [], [])'
 
+# Asking whether this could have a claim stops the build, as README.md warns.
+refused unmet-trait '_ = register<Once>(0s, [per_byte("payload", 1us)])' \
+  'unique type Once { pub payload: List<u8> where it.size <= 1000 }'
+
 # A command has to be a record, or a rejection would have no field to name.
 refused refused '_ = register<Text>(0s, [])'
 

@@ -53,6 +53,10 @@ unique type Once { pub readonly a: u8 where it <= 10 }
 
 expect cost<Once>(charged) == 10us
 
+unique type Put { pub readonly payload: commands.Blob }
+
+expect cost<Put>([admission.per_byte("payload", 2ms, divided_by: commands.mib)]) == 8ms
+
 type Wide { pub readonly a: Int }
 
 test "an integer with no width is still unbounded, and can be given a cap" {
