@@ -1,12 +1,7 @@
 # Notes
 
 ## Open questions
-- **Should an integer be limited by its width if its record could have a `claim`?** We say no, to keep rule 6. `type_parts` doesn't show this package a claim, or even whether there is one. It does show that a record has private or readonly fields, which a claim needs. So a charged integer anywhere in such a record needs a limit in a `where`, even if there's no claim, though other integers of up to 32 bits are limited by their width. Asking that of a record also stops the build for a `unique` one whose fields are all `pub`.
-- **Is "at most 500 keys" a limit, if each key can be any length?** We say no. Every text and collection needs a limit, at any depth and even if it's free, since 500 unlimited keys can still be a huge command.
-- **Does a plain number need a limit?** Only if it's charged for, as a scan's row count is. An id or an offset takes the same room whatever its value.
-- **Is a value checked against an assumed cap?** No. The gate goes by types and never sees a value, so the cap is taken on trust. That's why importers can ban it.
-- **Can a cap stand in for an integer's condition that can't be read?** We say no, since the condition may be a limit that's above the cap. The integer needs a limit that can be read.
-- **Does time that passes lower the projection?** No, only a command's finishing does. The queue is taken to run one command at a time, in order, and the running one counts in full.
+- **Is `pub readonly` on one field enough for a `unique` record?** One whose fields are all `pub` doesn't build, since rule 6 has us ask each record whether it could have a claim, and the compiler refuses that question for such a record. We could ask only the records that hold an integer of up to 32 bits. We don't, since the rest would still fail, and an importer's generic code could no longer register a type such as `Batch<T>`.
 
 ## Rules that must always hold
 1. A command type with a field that has no upper limit is refused when it's registered, unless its author assumed a cap in the marked way.
@@ -18,6 +13,10 @@
 7. Nothing that has a size is free unless a rate says so.
 
 ## Other rules
+- Every text and collection needs a limit, at any depth and even if it's free. A free number needs none.
+- A charged integer anywhere in a record that could have a claim needs a limit in a `where`, even if there's no claim.
+- A cap is taken on trust, since the gate never sees a value. It can't stand in for a condition that can't be read.
+- Only a command's finishing lowers the total, and time that passes doesn't. The queue is taken to run one command at a time, in order, and the running one counts in full.
 - A text's or a collection's limit has to be in a `where`, and compare `.size` with a constant that's written out. A limit on `char_count()`, on a sum of sizes or inside a function isn't read, so such a field counts as unlimited.
 - If `and` joins `it.size < n` to another test, it may count as `it.size <= n`, which is safe but one too high.
 - A limit of 2^56 or more is no limit, since every size meets it. So a bare `Size` is treated as a bare `Int` is.
