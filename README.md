@@ -103,7 +103,7 @@ Of registering, **starting from the sizes, names, cases and limits that were fou
 The proofs of registering are about calls that return, so they don't rule out a panic.
 
 ## What's only tested
-Finding a type's sizes, names, cases and limits, which integers are in doubt, and a command's own sizes, is only tested. So "no command costs more than its projection" rests on that, as well as on the proofs. Also only tested are the exact amount that `cost_of` returns, which other refusal a bad type or cap gets, the wording of messages, and the gate with other ids or with several tasks.
+Finding a type's sizes, names, cases and limits, which integers are in doubt, and a command's own sizes, is only tested. Nor is it proved that a real command's sizes meet the conditions on `cost_of` above. So "no command costs more than its projection" rests on that, as well as on the proofs. Also only tested are the exact amount that `cost_of` returns, which other refusal a bad type or cap gets, the wording of messages, and the gate with other ids or with several tasks.
 - Generated commands are compared with costs worked out by hand and with their projection, and the gate is compared with a plain list.
 - With generated prices, every mix of full cases in a type with nested variants is compared with its projection, which also has to be within the allowance of its dearest case.
 - test/shapes.sh nests each kind of size in many ways, and checks that each type's largest command costs exactly its projection, and that each of its rates is needed.
