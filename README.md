@@ -33,12 +33,13 @@ demo/main.stet has more kinds of command. Build it with `stet build demo/main.st
 | `put.cost_of(command)` | Says what one command costs by the same rates, so that you can compare them with real times. |
 | `Gate<Id>.new(bound)` | Makes an empty gate, for ids of your own. `gate.queued` is its total. |
 | `gate.admit(id, put.projection)` | Returns how long from now the command is projected to finish. It fails with `:late`, whose `heaviest` is the field that contributed most, or with `:id_in_use`. |
+| `gate.lower(id, projection)` | Counts an outstanding command by a projection that costs no more, and takes the difference off the total at once. It fails with `CostsMore`, which has both amounts, even if there's room, or with `NotOutstanding`. Neither changes anything. |
 | `gate.finish(id)` | Takes the command off the total. Call it however the command ended, or its share stays there. |
 | `gate.projected_cost(id)` | Says what an outstanding command adds to the total. |
 
 Rates and bounds are of type `Time`, a Duration that isn't negative. For one that's read from a setting, use `Time.of`.
 
-The gate doesn't hold or run commands, so give `admit` the projection of the one that you queue. To share a gate among tasks, declare `shared port Queue = Gate<Int> { admit, finish }`.
+The gate doesn't hold or run commands, so give `admit` the projection of the one that you queue. To share a gate among tasks, declare `shared port Queue = Gate<Int> { admit, lower, finish }`.
 
 ## Limits and rates
 | A field that's | Is limited by | And its rate is |

@@ -27,6 +27,7 @@ pub type Refusal = refusals.Refusal
 pub type Gate<Id> = gate.Gate<Id>
 pub type Late = gate.Late
 pub type Rejection = gate.Rejection
+pub type CostsMore = gate.CostsMore
 pub type NotOutstanding = gate.NotOutstanding
 
 // Charges time / divided_by for each byte of a text or a list of bytes, or for each one that an

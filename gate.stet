@@ -13,6 +13,13 @@ pub type Gate<Id: Key + Copy + Owned> {
   claim @queued.micros() == @outstanding.values().sum(cost => cost.micros())
   claim @queued <= @bound
 
+  // The commands behind an admitted one were promised their times, so its cost never rises.
+  claim every pub method {
+    every id, cost in @outstanding {
+      if (old self).projected_cost(id) is some(before) { cost <= before }
+    }
+  }
+
 // `completion` is from now, and is the work that's waiting plus the command's own `cost`.
 pub data Late { command: Text, completion: Duration, bound: Time, cost: Time, heaviest: Share? }
 
@@ -36,6 +43,16 @@ pub data NotOutstanding {}
 
 NotOutstanding is Shown {
   fn text(self) -> Text { "no command with that id is outstanding" }
+}
+
+// `counted` is what the command counts for now, and `cost` is that of the projection that was
+// refused.
+pub data CostsMore { command: Text, counted: Time, cost: Time }
+
+CostsMore is Shown {
+  fn text(self) -> Text {
+    "{@command} counts for {@counted}, and can't be raised to {@cost}"
+  }
 }
 
 // Makes an empty gate. `bound` is the longest that a command may take from admission to its end.
@@ -91,6 +108,38 @@ pub fn Gate.admit(edit self, id: Id, projection: Projection) -> Time fails Rejec
   @outstanding[id] = projection.cost
   @queued = ends
   ends
+}
+
+// Counts an outstanding command by a new projection. One that costs more is refused even if there's
+// room, since the commands behind it were promised their times.
+pub fn Gate.lower(edit self, id: Id, projection: Projection) fails CostsMore | NotOutstanding {
+  claim never panics
+  claim if (old self).projected_cost(id) is some(counted) {
+    if projection.cost <= counted {
+      succeeds
+        and @projected_cost(id) == projection.cost
+        and @queued.micros() == old @queued.micros() - counted.micros() + projection.cost.micros()
+    } else {
+      fails CostsMore(refused)
+        and refused == CostsMore { command: projection.command, counted, cost: projection.cost }
+    }
+  } else {
+    fails NotOutstanding {}
+  }
+
+  claim if fails { identical(self, old self) }
+  claim @bound == old @bound
+  claim every other: Id {
+    other == id or @projected_cost(other) == (old self).projected_cost(other)
+  }
+
+  counted = @projected_cost(id) else fail NotOutstanding {}
+  if projection.cost > counted {
+    fail CostsMore { command: projection.command, counted, cost: projection.cost }
+  }
+
+  @outstanding[id] = projection.cost
+  @queued -= counted - projection.cost
 }
 
 // Takes a command's projected cost off the queued total. Call it however the command ended, even if

@@ -1,4 +1,4 @@
-import admission { Gate, Late, NotOutstanding, Rejection, Share, register }
+import admission { CostsMore, Gate, Late, NotOutstanding, Rejection, Share, register }
 import tasks
 import ./commands { Ping, multi_get_type, put_type, scan_type }
 
@@ -35,6 +35,46 @@ test "a command can't be counted or released twice" {
   expect gate.queued == 8200us
 }
 
+fn costing(time: admission.Time) -> admission.Projection { register<Ping>(time, []).projection }
+
+test "lowering a command frees the difference at once, and finishing takes off the rest" {
+  var gate = Gate<Int>.new(10ms)
+  _ = gate.admit(1, costing(8ms))
+  _ = gate.admit(2, costing(2ms))
+  gate.lower(1, costing(3ms))
+  expect gate.queued == 5ms and gate.projected_cost(1) == 3ms
+  expect gate.admit(3, costing(5ms)) == 10ms
+  gate.finish(1)
+  expect gate.queued == 7ms
+}
+
+test "a command can't be raised, even if there's room or it once counted for more" {
+  var gate = Gate<Int>.new(1s)
+  _ = gate.admit(1, costing(8ms))
+  gate.lower(1, costing(3ms))
+  gate.lower(1, costing(3ms))
+  expect gate.lower(1, costing(3001us)) fails CostsMore {
+    command: "Ping",
+    counted: 3ms,
+    cost: 3001us,
+  }
+
+  expect gate.queued == 3ms and gate.projected_cost(1) == 3ms
+}
+
+expect "{CostsMore { command: "Put", counted: 2200us, cost: 4200us }}"
+  == "Put counts for 2.2ms, and can't be raised to 4.2ms"
+
+test "a command that's lowered to nothing is outstanding until it finishes" {
+  var gate = Gate<Int>.new(1s)
+  _ = gate.admit(1, costing(8ms))
+  gate.lower(1, costing(0s))
+  expect gate.admit(1, costing(0s)) fails :id_in_use
+  gate.finish(1)
+  expect gate.lower(1, costing(0s)) fails NotOutstanding {}
+  expect gate.queued == 0s and gate.projected_cost(1) is none
+}
+
 test "the longest times add up exactly" {
   longest = admission.Time(576_460_752_303_423_488us)
   var gate = Gate<Int>.new(longest)
@@ -67,7 +107,7 @@ test "a rejection names no field if none costs anything" {
 }
 
 type Id = Int where 0 <= it <= 4
-type Step = put(Id) | multi_get(Id) | scan(Id) | finish(Id)
+type Step = put(Id) | multi_get(Id) | scan(Id) | lower(Id, micros: u16) | finish(Id)
 
 test "a gate agrees with a plain list of commands" (bound_ms: u8, steps: List<Step>) {
   bound = Int(bound_ms) * 500
@@ -77,12 +117,15 @@ test "a gate agrees with a plain list of commands" (bound_ms: u8, steps: List<St
       :put(n) => (n, 8200)
       :multi_get(n) => (n, 5228)
       :scan(n) => (n, 41_000)
+      :lower(n, micros) => (n, Int(micros))
       :finish(n) => (n, 0)
     }
 
     is_outstanding = model.any(entry => entry.0 == id)
     should_work = if step is :finish(_) {
       is_outstanding
+    } else if step is :lower(_, _) {
+      model.any(entry => entry.0 == id and cost <= entry.1)
     } else {
       not is_outstanding and model.sum(entry => entry.1) + cost <= bound
     }
@@ -91,6 +134,7 @@ test "a gate agrees with a plain list of commands" (bound_ms: u8, steps: List<St
     if step is :finish(_) {
       model.retain(entry => entry.0 != id)
     } else if should_work {
+      model.retain(entry => entry.0 != id)
       model.push((id, cost))
     }
 
@@ -105,13 +149,17 @@ fn take_step(edit gate: Gate<Int>, step: Step) -> Bool {
       return false
     }
     :scan(id) => _ = gate.admit(id, scan_type().projection) catch Rejection(_) { return false }
+    :lower(id, micros) => {
+      projection = costing(Int(micros) * 1us)
+      gate.lower(id, projection) catch _ { return false }
+    }
     :finish(id) => gate.finish(id) catch _ { return false }
   }
 
   true
 }
 
-shared port Queue = Gate<Int> { admit, finish }
+shared port Queue = Gate<Int> { admit, lower, finish }
 
 test "tasks that share a gate never fill it past the bound" {
   with Queue = Gate<Int>.new(25ms) {
@@ -124,5 +172,23 @@ test "tasks that share a gate never fill it past the bound" {
 
     expect admitted.count(is_admitted => is_admitted) == 3
     expect Queue.admit(0, put_type().projection) == 8200us
+  }
+}
+
+test "tasks that lower their commands make room for each other" {
+  with Queue = Gate<Int>.new(25ms) {
+    // These arrive 10ms apart, and each is lowered 25ms later. None finishes until all have come.
+    completions = tasks.map(List.filled_by(8, id => id), id => {
+      _ = tasks.sleep(id * 10ms)
+      completion = Queue.admit(id, costing(8ms)) catch Rejection(_) { return none }
+      _ = tasks.sleep(25ms)
+      Queue.lower(id, costing(1ms))
+      _ = tasks.sleep(1s)
+      Queue.finish(id)
+      some(completion.ms())
+    })
+
+    expect completions == [8, 16, 24, 25, none, 19, 20, none]
+    expect Queue.admit(0, costing(25ms)) == 25ms
   }
 }
