@@ -12,6 +12,10 @@ pub type Unit = bytes | items | number
 // value. In a collection it's 0 for the items or a Map's keys, and 1 for a Map's values.
 pub type Route = List<Int>
 
+// How a size inside a collection is taken over its items. A rate is for their sum, and a cap is for
+// each one, so for the largest.
+pub type Tally = sum | largest
+
 // What can't be read, and might limit an integer whose author gave it no limit that counts.
 pub type Doubt = condition | hidden_claim
 
@@ -86,12 +90,14 @@ pub trait Measured: Openness reads {
   internal const record_name: Str? = none
   internal describe(at: Position, edit found: List<Measure>) fails Problem uses nothing
 
-  // Adds up the size that the route leads to, over every item of the collections on the way.
+  // Tallies the size that the route leads to, over every item of the collections on the way.
   // Returns none if that's too large for a Size.
-  internal size_at(self, route: [Int]) -> Size? uses nothing
+  internal size_at(self, route: [Int], tally: Tally) -> Size? uses nothing
 }
 
-pub fn size_in(command: any Measured, route: [Int]) -> Size? { command.size_at(route) }
+pub fn size_in(command: any Measured, route: [Int]) -> Size? { command.size_at(route, :sum) }
+
+pub fn largest_in(command: any Measured, route: [Int]) -> Size? { command.size_at(route, :largest) }
 
 // Naming this stops the build unless Command is a record.
 pub const command_name<Command: Measured>: Str = name_of_record<Command>()
@@ -223,9 +229,9 @@ every record of Measured is Measured {
     }
   }
 
-  fn size_at(self, route: [Int]) -> Size? {
+  fn size_at(self, route: [Int], tally: Tally) -> Size? {
     for part in Self {
-      if part.index == route[0] { return self[part].size_at(route[1..]) }
+      if part.index == route[0] { return self[part].size_at(route[1..], tally) }
     }
 
     panic("a route leads to a field")
@@ -242,8 +248,8 @@ every wrapper of Measured is Measured {
     for _<F> in Self { F.describe(inner, edit found) }
   }
 
-  fn size_at(self, route: [Int]) -> Size? {
-    for part in Self { return self[part].size_at(route) }
+  fn size_at(self, route: [Int], tally: Tally) -> Size? {
+    for part in Self { return self[part].size_at(route, tally) }
     panic("a wrapper has a part")
   }
 }
@@ -259,12 +265,12 @@ every variant of Measured is Measured {
     }
   }
 
-  fn size_at(self, route: [Int]) -> Size? {
+  fn size_at(self, route: [Int], tally: Tally) -> Size? {
     match self {
       for case(values) => {
         for part in case {
           if case.index == route[0] and part.index == route[1] {
-            return values[part].size_at(route[2..])
+            return values[part].size_at(route[2..], tally)
           }
         }
       }
@@ -277,33 +283,33 @@ every variant of Measured is Measured {
 Optional<T: Measured> is Measured {
   fn describe(at: Position, edit found: List<Measure>) { T.describe(at.through("?"), edit found) }
 
-  fn size_at(self, route: [Int]) -> Size? {
-    if self is some(value) { value.size_at(route) } else { 0 }
+  fn size_at(self, route: [Int], tally: Tally) -> Size? {
+    if self is some(value) { value.size_at(route, tally) } else { 0 }
   }
 }
 
 Box<T: Measured> is Measured {
   fn describe(at: Position, edit found: List<Measure>) { T.describe(at.unboxed(), edit found) }
 
-  fn size_at(self, route: [Int]) -> Size? { @value.size_at(route) }
+  fn size_at(self, route: [Int], tally: Tally) -> Size? { @value.size_at(route, tally) }
 }
 
 Frozen<T: Measured + Owned> is Measured {
   fn describe(at: Position, edit found: List<Measure>) { T.describe(at.unboxed(), edit found) }
 
-  fn size_at(self, route: [Int]) -> Size? { @value.size_at(route) }
+  fn size_at(self, route: [Int], tally: Tally) -> Size? { @value.size_at(route, tally) }
 }
 
 Text is Measured {
   fn describe(at: Position, edit found: List<Measure>) { found.push(at.measure(:bytes)) }
 
-  fn size_at(self, _route: [Int]) -> Size? { @size }
+  fn size_at(self, _route: [Int], _tally: Tally) -> Size? { @size }
 }
 
 Str is Measured {
   fn describe(at: Position, edit found: List<Measure>) { found.push(at.measure(:bytes)) }
 
-  fn size_at(self, _route: [Int]) -> Size? { @size }
+  fn size_at(self, _route: [Int], _tally: Tally) -> Size? { @size }
 }
 
 fn describe_collection<Item: Measured>(at: Position, edit found: List<Measure>) {
@@ -315,27 +321,33 @@ fn describe_collection<Item: Measured>(at: Position, edit found: List<Measure>) 
   }
 }
 
-fn size_in_items(items: [any Measured], route: [Int]) -> Size? {
+fn size_in_items(items: [any Measured], route: [Int], tally: Tally) -> Size? {
   if route.is_empty() { return items.size }
-  total(items.map(item => item.size_at(route[1..])))
+  tally.of(items.map(item => item.size_at(route[1..], tally)))
 }
 
-fn total(sizes: [Size?]) -> Size? {
-  var sum: Size = 0
-  for size in sizes { sum = try Size.of(sum + try size) }
-  sum
+fn Tally.of(self, sizes: [Size?]) -> Size? {
+  var so_far: Size = 0
+  for size in sizes {
+    so_far = match self {
+      :sum => try Size.of(so_far + try size)
+      :largest => max(so_far, try size)
+    }
+  }
+
+  so_far
 }
 
 List<T: Measured> is Measured {
   fn describe(at: Position, edit found: List<Measure>) { describe_collection<T>(at, edit found) }
 
-  fn size_at(self, route: [Int]) -> Size? { size_in_items(self, route) }
+  fn size_at(self, route: [Int], tally: Tally) -> Size? { size_in_items(self, route, tally) }
 }
 
 Slice<T: Measured> is Measured {
   fn describe(at: Position, edit found: List<Measure>) { describe_collection<T>(at, edit found) }
 
-  fn size_at(self, route: [Int]) -> Size? { size_in_items(self, route) }
+  fn size_at(self, route: [Int], tally: Tally) -> Size? { size_in_items(self, route, tally) }
 }
 
 Array<T: Measured, n> is Measured {
@@ -343,15 +355,15 @@ Array<T: Measured, n> is Measured {
     describe_collection<T>(at.at_most(n), edit found)
   }
 
-  fn size_at(self, route: [Int]) -> Size? { size_in_items(self, route) }
+  fn size_at(self, route: [Int], tally: Tally) -> Size? { size_in_items(self, route, tally) }
 }
 
 Set<T: Measured> is Measured {
   fn describe(at: Position, edit found: List<Measure>) { describe_collection<T>(at, edit found) }
 
-  fn size_at(self, route: [Int]) -> Size? {
+  fn size_at(self, route: [Int], tally: Tally) -> Size? {
     if route.is_empty() { return @size }
-    total(@map(item => item.size_at(route[1..])))
+    tally.of(@map(item => item.size_at(route[1..], tally)))
   }
 }
 
@@ -362,10 +374,11 @@ Map<K: Measured, V: Measured> is Measured {
     V.describe(at.item(".value", 1), edit found)
   }
 
-  fn size_at(self, route: [Int]) -> Size? {
+  fn size_at(self, route: [Int], tally: Tally) -> Size? {
     step = route.first() else return @size
     rest = route[1..]
-    total(@map((key, value) => if step == 0 { key.size_at(rest) } else { value.size_at(rest) }))
+    if step == 0 { return tally.of(@map((key, _) => key.size_at(rest, tally))) }
+    tally.of(@map((_, value) => value.size_at(rest, tally)))
   }
 }
 
@@ -425,7 +438,7 @@ every Whole is Measured {
 
   fn describe(at: Position, edit found: List<Measure>) { found.push(at.integer(Self.largest)) }
 
-  fn size_at(self, _route: [Int]) -> Size? { Size.of(max(@widened(), 0)) }
+  fn size_at(self, _route: [Int], _tally: Tally) -> Size? { Size.of(max(@widened(), 0)) }
 }
 
 // A command's author didn't write these types' ranges, so an Ascii's counts as a width, and a
@@ -433,13 +446,13 @@ every Whole is Measured {
 Ascii is Measured {
   fn describe(at: Position, edit found: List<Measure>) { found.push(at.integer(0x7f)) }
 
-  fn size_at(self, _route: [Int]) -> Size? { self }
+  fn size_at(self, _route: [Int], _tally: Tally) -> Size? { self }
 }
 
 SafeInt is Measured {
   fn describe(at: Position, edit found: List<Measure>) { found.push(at.integer(none)) }
 
-  fn size_at(self, _route: [Int]) -> Size? { max(self, 0) }
+  fn size_at(self, _route: [Int], _tally: Tally) -> Size? { max(self, 0) }
 }
 
 // These take the same room whatever their value, and don't count anything.
@@ -455,5 +468,7 @@ Moment is Sizeless
 every Sizeless is Measured {
   fn describe(_at: Position, edit _found: List<Measure>) {}
 
-  fn size_at(self, _route: [Int]) -> Size? { panic("no route leads to a sizeless part") }
+  fn size_at(self, _route: [Int], _tally: Tally) -> Size? {
+    panic("no route leads to a sizeless part")
+  }
 }

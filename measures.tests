@@ -282,3 +282,28 @@ fn Spoofed.char_count(self) -> Int { 0 }
 data Spoof { text: Spoofed where it.char_count() <= 5 }
 
 expect listed<Spoof>() == ["text bytes ?"]
+
+data Nested { rows: List<List<Text>>, tags: Set<Text>, counts: Map<Text, i128>, ends: [Text?; 2] }
+
+fn largest(command: Nested) -> List<Size?> {
+  measures_of<Nested>().map(measure => largest_in(command, measure.route))
+}
+
+test "inside a collection, the largest size is that of one item" {
+  command = Nested {
+    rows: [["a", "bcde"], [], ["fg", "", "hi"]],
+    tags: Set.of([Text("abc"), "de"]),
+    counts: Map.of_pairs([("a", 7), ("bc", -9), ("d", 5)]),
+    ends: [none, "abcde"],
+  }
+
+  expect largest(command) == [3, 3, 4, 2, 3, 3, 2, 7, 2, 5]
+}
+
+test "the largest size is only too large to count if one item's is" {
+  empty = Nested { rows: [], tags: Set(), counts: Map(), ends: [none, none] }
+  expect largest(empty) == [0, 0, 0, 0, 0, 0, 0, 0, 2, 0]
+  full = Nested { ..empty, counts: Map.of_pairs([("a", 1 << 56), ("b", 1 << 56)]) }
+  expect largest(full)[7] == 1 << 56
+  expect largest(Nested { ..empty, counts: Map.of_pairs([("a", 1), ("b", 1 << 60)]) })[7] is none
+}
