@@ -30,6 +30,7 @@ demo/main.stet has more kinds of command. Build it with `stet build demo/main.st
 | Call | What it does |
 |-|-|
 | `register<Put>(fixed, rates)` | Works out a type's worst case, which is its `projection`. It fails with a `Refusal` if a field has no upper limit or no rate, or if it may have a limit that can't be read. |
+| `put.projection_of(command)` | Gives one command's own projection, which is exactly what it costs. Its `heaviest` is the field that adds most to that command. It fails with `OverCap` if a size is over its assumed cap. |
 | `put.cost_of(command)` | Says what one command costs by the same rates, so that you can compare them with real times. |
 | `Gate<Id>.new(bound)` | Makes an empty gate, for ids of your own. `gate.queued` is its total. |
 | `gate.admit(id, put.projection)` | Returns how long from now the command is projected to finish. It fails with `:late`, whose `heaviest` is the field that contributed most, or with `:id_in_use`. |
@@ -80,7 +81,7 @@ append = admission.register_with_assumed_caps<Append>(
   [admission.Cap { field: "payload", limit: mib }],
 )
 ```
-Nothing enforces the cap, so a command that's over it can cost more than its projection. To ban the call from your program, put this in its package.stet:
+Only `projection_of` checks a command against its caps. It fails with an `OverCap` that names the size and its cap, even for a size that's free. Inside a collection, a cap is for each item. Otherwise the cap is taken on trust, so a command that's over it can cost more than its type's projection. To ban the call from your program, put this in its package.stet:
 ```
 limits src/main.stet
   nobody may use storage/admission.register_with_assumed_caps

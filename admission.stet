@@ -6,7 +6,7 @@ pub module
 import ./caps
 import ./costs
 import ./gate
-import ./measures
+import ./measures { Measure }
 import ./mixes
 import ./projections
 import ./rates
@@ -22,6 +22,7 @@ pub type Projection = costs.Projection
 pub type Basis = rates.Basis
 pub type Rate = rates.Rate
 pub type Cap = caps.Cap
+pub type OverCap = caps.OverCap
 pub type Problem = refusals.Problem
 pub type Refusal = refusals.Refusal
 pub type Gate<Id> = gate.Gate<Id>
@@ -46,7 +47,7 @@ pub fn per_item(field: Str, time: Time, divided_by: Divisor = 1) -> Rate {
 pub fn free(field: Str) -> Rate { Rate { field, basis: :free } }
 
 // A command type that has been registered, and the worst case of any command of that type.
-pub type CommandType<Command> { pub readonly projection: Projection }
+pub type CommandType<Command> { pub readonly projection: Projection, sizes: List<Measure> }
 
 // Reads the limits on Command's fields, and works out its worst case: the fixed cost, plus each
 // rate at its field's limit, with a variant as its dearest case. Every text, collection and integer
@@ -71,7 +72,7 @@ pub restricted fn register_with_assumed_caps<Command: Measured>(
   field_rates: [Rate],
   assumed: [Cap],
 ) -> CommandType<Command> fails Refusal {
-  weakens "Nothing enforces the caps, so a command that's over one can cost more than its projection."
+  weakens "Only `projection_of` checks a command against the caps, so one that's over a cap can cost more than its type's projection."
 
   claim if measures.measures_of<Command>() returns found
       and caps.with_caps(found, assumed) returns capped {
@@ -102,14 +103,12 @@ fn command_type<Command: Measured>(
   }
 
   name = measures.command_name<Command>
-  projection = {
-    capped = caps.with_caps(measures.measures_of<Command>(), assumed)
-    projections.projection_for(name, fixed, capped, field_rates)
+  {
+    sizes = caps.with_caps(measures.measures_of<Command>(), assumed)
+    CommandType { projection: projections.projection_for(name, fixed, sizes, field_rates), sizes }
   } catch problem {
     fail Refusal { command: name, problem }
   }
-
-  CommandType { projection }
 }
 
 // Returns what one command costs by the same rates, for comparing them with the times that you
@@ -123,4 +122,16 @@ pub fn CommandType.cost_of<Command: Measured>(self, command: Command) -> Time? {
   var sizes = List<Size>()
   for charge in @projection.charges { sizes.push(try measures.size_in(command, charge.route)) }
   @projection.cost_at(sizes)
+}
+
+// Returns a projection for this command alone, which is exactly what it costs. It fails if any size
+// is over its assumed cap. It looks at a collection's items, but never at bytes.
+pub fn CommandType.projection_of<Command: Measured>(self, command: Command) -> Projection
+    fails OverCap {
+  caps.check_caps(command, @sizes)
+  found = @projection.charges.map(charge => {
+    measures.size_in(command, charge.route) else panic("a size is within its type's worst case")
+  })
+
+  @projection.at_sizes(found) else panic("a cost is within its type's worst case")
 }

@@ -2,13 +2,20 @@
 
 must only panic explicitly
 
-import ./measures { Measure }
+import ./measures { Measure, Measured }
 import ./rates
 import ./refusals { Problem }
 
 // The most bytes or items that a field is assumed to have, or the largest value of an integer.
 // Inside a collection, it's for each item.
 pub data Cap { field: Text, limit: Size }
+
+// `field` names a size of a command that's over its cap, such as "key" or "chunks[]".
+pub data OverCap { command: Text, field: Text, cap: Size }
+
+OverCap is Shown {
+  fn text(self) -> Text { "{@command} has {@field} over its assumed cap of {@cap}" }
+}
 
 // Each cap is for a different size, and that size has no limit.
 spec fn are_needed(caps: [Cap], measures: [Measure]) -> Bool {
@@ -25,8 +32,8 @@ pub fn with_caps(measures: [Measure], caps: [Cap]) -> List<Measure> fails Proble
   claim if succeeds {
     result.size == measures.size and every at, measure in measures {
       result[at]
-        == if measure.limit is none {
-          Measure { ..measure, limit: caps.first_where(cap => cap.field == measure.name)?.limit }
+        == if caps.first_where(cap => cap.field == measure.name) is some(cap) {
+          Measure { ..measure, limit: cap.limit, is_capped: true }
         } else {
           measure
         }
@@ -39,10 +46,37 @@ pub fn with_caps(measures: [Measure], caps: [Cap]) -> List<Measure> fails Proble
   rates.check_names(measures, caps.map(cap => cap.field))
   var capped = List<Measure>()
   for measure in measures {
-    assumed = caps.first_where(cap => cap.field == measure.name)?.limit
-    if assumed is not none and measure.limit is not none { fail Problem.needless_cap(measure.name) }
-    capped.push(Measure { ..measure, limit: measure.limit else assumed })
+    if caps.first_where(cap => cap.field == measure.name) is some(cap) {
+      if measure.limit is not none { fail Problem.needless_cap(measure.name) }
+      capped.push(Measure { ..measure, limit: cap.limit, is_capped: true })
+    } else {
+      capped.push(measure)
+    }
   }
 
   capped
+}
+
+// A size that's too large to count is over any cap.
+pub spec fn is_over_cap<Command: Measured>(command: Command, measure: Measure) -> Bool {
+  measure.is_capped
+    and measure.limit is some(cap)
+    and not (measures.largest_in(command, measure.route) is some(size) and size <= cap)
+}
+
+// Fails with the first size that's over its cap. The type itself keeps the others to their limits.
+pub fn check_caps<Command: Measured>(command: Command, sizes: [Measure]) fails OverCap {
+  claim succeeds == every measure in sizes { not is_over_cap(command, measure) }
+  claim if fails OverCap(over) {
+    any measure in sizes {
+      is_over_cap(command, measure) and over.field == measure.name and over.cap == measure.limit
+    }
+  }
+
+  for measure in sizes {
+    if not measure.is_capped { continue }
+    cap = measure.limit else panic("a capped size has a limit")
+    if measures.largest_in(command, measure.route) is some(size) and size <= cap { continue }
+    fail OverCap { command: measures.command_name<Command>, field: measure.name, cap }
+  }
 }

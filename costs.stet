@@ -20,8 +20,8 @@ pub data Charge { field: Text, route: Route, cases: List<Case>, price: Price, ma
 // A field, and the most that it can add to a command's cost.
 pub data Share { field: Text, cost: Time }
 
-// A command type's worst case. The fields are readonly, so that no caller can make up a cheaper
-// one.
+// The worst case of a command type, or of one command. The fields are readonly, so that no caller
+// can make up a cheaper one.
 pub type Projection {
   pub readonly command: Text,
   pub readonly cost: Time,
@@ -190,6 +190,17 @@ internal fn Projection.cost_at(self, sizes: [Size]) -> Time? {
   }
 
   total
+}
+
+// Returns the projection of one command, given its size for each charge, or none if that's too long
+// for a Time.
+internal fn Projection.at_sizes(self, sizes: [Size]) -> Projection? {
+  require sizes.size == @charges.size
+
+  // The command has made its choice of cases, and a collection may have several, so all are added.
+  exact =
+    List.filled_by(sizes.size, at => Charge { ..@charges[at], cases: [], max_size: sizes[at] })
+  project(@command, @fixed, exact)
 }
 
 fn share_of(field: Str, charges: [Charge]) -> Share {

@@ -23,7 +23,7 @@ pub type Doubt = condition | hidden_claim
 pub data Case { variant: Text, index: Int }
 
 // One size of a command, such as a text's length or a list's count. `cases` has those that it's in,
-// from the outermost.
+// from the outermost. `is_capped` says that its limit is only an assumed cap.
 pub data Measure {
   name: Text,
   route: Route,
@@ -31,6 +31,7 @@ pub data Measure {
   unit: Unit,
   limit: Size?,
   doubt: Doubt? = none,
+  is_capped: Bool = false,
 }
 
 // The command's own field that this size is in.

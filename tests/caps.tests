@@ -12,7 +12,7 @@ fn problem(caps: [Cap]) -> Problem? {
   none
 }
 
-test "a cap stands in for a missing limit, and isn't enforced" {
+test "a cap stands in for a missing limit, and `cost_of` doesn't enforce it" {
   imports = register_with_assumed_caps<Import>(0s, rates, [rows_cap, row_cap])
   expect imports.projection.cost == 100 * 10us + 100 * 20us
   expect imports.cost_of(Import { table: "t", rows: ["x".repeat(5000)] }) == 5010us

@@ -1,4 +1,4 @@
-import admission { CommandType, free, per_byte, per_item, register }
+import admission { CommandType, Share, free, per_byte, per_item, register }
 import ./commands { MultiGet, Put, Scan, mib, multi_get_type, put_type, scan_type }
 
 test "the largest command costs exactly its projection" {
@@ -44,28 +44,47 @@ fn mixed_type() -> CommandType<Mixed> {
   ])
 }
 
-// The same rates, applied by hand.
-fn plain_micros(command: Mixed) -> Int {
-  var micros = 1000 + 37 * (command.end?.size else 0)
-  micros += 41 * Int(command.span.0) + 43 * command.span.1.size
+// The same rates, applied by hand to each field in turn.
+fn plain_shares(command: Mixed) -> List<(Text, Int)> {
+  var operations = 0, grid = 0, labels = 0, tags = 0
   for operation in command.operations {
-    micros += 2 + match operation {
+    operations += 2 + match operation {
       :put(key, value) => 3 * key.size + 5 * value.size
       :scan(rows) => 7 * max(rows, 0)
       :flush => 0
     }
   }
 
-  for row in command.grid { micros += 11 + 13 * (row[0].size + row[1].size) }
-  for key, value in command.labels { micros += 17 + 19 * key.size + 23 * value.size }
-  for tag in command.tags { micros += 29 + 31 * tag.size }
-  micros
+  for row in command.grid { grid += 11 + 13 * (row[0].size + row[1].size) }
+  for key, value in command.labels { labels += 17 + 19 * key.size + 23 * value.size }
+  for tag in command.tags { tags += 29 + 31 * tag.size }
+  [
+    ("operations", operations),
+    ("grid", grid),
+    ("labels", labels),
+    ("tags", tags),
+    ("end", 37 * (command.end?.size else 0)),
+    ("span", 41 * Int(command.span.0) + 43 * command.span.1.size),
+  ]
 }
+
+fn plain_micros(command: Mixed) -> Int { 1000 + plain_shares(command).sum(share => share.1) }
 
 test "no value of a type costs more than its projection" (command: Mixed) {
   command_type = mixed_type()
   expect command_type.cost_of(command) == plain_micros(command) * 1us
   expect plain_micros(command) <= command_type.projection.cost.micros()
+}
+
+test "a command's own projection is its cost, with the field that adds most" (command: Mixed) {
+  var heaviest: Share? = none
+  for (field, micros) in plain_shares(command) {
+    cost = admission.Time(micros * 1us)
+    if cost > (heaviest?.cost else 0s) { heaviest = Share { field, cost } }
+  }
+
+  projection = mixed_type().projection_of(command)
+  expect projection.cost == plain_micros(command) * 1us and projection.heaviest == heaviest
 }
 
 test "a projection counts the dearest case of a variant, and nothing more" {

@@ -105,3 +105,8 @@ test "no command costs more than its projection" (prices: [DrawnPrice; 17], requ
   requests = request_type(prices)
   expect cost(requests, request.body, request.side) <= requests.projection.cost
 }
+
+test "any mix's own projection is its cost" (prices: [DrawnPrice; 17], request: Request) {
+  requests = request_type(prices)
+  expect requests.projection_of(request).cost == cost(requests, request.body, request.side)
+}
