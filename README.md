@@ -31,6 +31,7 @@ demo/main.stet has more kinds of command. Build it with `stet build demo/main.st
 |-|-|
 | `register<Put>(fixed, rates)` | Works out a type's worst case, which is its `projection`. It fails with a `Refusal` if a field has no upper limit or no rate, or if it may have a limit that can't be read. |
 | `put.projection_of(command)` | Gives one command's own projection, which is exactly what it costs. Its `heaviest` is the field that adds most to that command. It fails with `OverCap` if a size is over its assumed cap. |
+| `put.projection_from_declared_sizes(sizes)` | Gives the projection that the type would have with those sizes as its limits. It fails with a `BadDeclaration`. |
 | `put.cost_of(command)` | Says what one command costs by the same rates, so that you can compare them with real times. |
 | `Gate<Id>.new(bound)` | Makes an empty gate, for ids of your own. `gate.queued` is its total. |
 | `gate.admit(id, put.projection)` | Returns how long from now the command is projected to finish. It fails with `:late`, whose `heaviest` is the field that contributed most, or with `:id_in_use`. |

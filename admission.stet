@@ -5,6 +5,7 @@ pub module
 
 import ./caps
 import ./costs
+import ./declarations
 import ./gate
 import ./measures { Measure }
 import ./mixes
@@ -23,6 +24,8 @@ pub type Basis = rates.Basis
 pub type Rate = rates.Rate
 pub type Cap = caps.Cap
 pub type OverCap = caps.OverCap
+pub type Declared = declarations.Declared
+pub type BadDeclaration = declarations.BadDeclaration
 pub type Problem = refusals.Problem
 pub type Refusal = refusals.Refusal
 pub type Gate<Id> = gate.Gate<Id>
@@ -47,7 +50,12 @@ pub fn per_item(field: Str, time: Time, divided_by: Divisor = 1) -> Rate {
 pub fn free(field: Str) -> Rate { Rate { field, basis: :free } }
 
 // A command type that has been registered, and the worst case of any command of that type.
-pub type CommandType<Command> { pub readonly projection: Projection, sizes: List<Measure> }
+pub type CommandType<Command> {
+  pub readonly projection: Projection,
+  fixed: Time,
+  sizes: List<Measure>,
+  field_rates: List<Rate>,
+}
 
 // Reads the limits on Command's fields, and works out its worst case: the fixed cost, plus each
 // rate at its field's limit, with a variant as its dearest case. Every text, collection and integer
@@ -105,7 +113,8 @@ fn command_type<Command: Measured>(
   name = measures.command_name<Command>
   {
     sizes = caps.with_caps(measures.measures_of<Command>(), assumed)
-    CommandType { projection: projections.projection_for(name, fixed, sizes, field_rates), sizes }
+    projection = projections.projection_for(name, fixed, sizes, field_rates)
+    CommandType { projection, fixed, sizes, field_rates }
   } catch problem {
     fail Refusal { command: name, problem }
   }
@@ -134,4 +143,18 @@ pub fn CommandType.projection_of<Command: Measured>(self, command: Command) -> P
   })
 
   @projection.at_sizes(found) else panic("a cost is within its type's worst case")
+}
+
+// Returns the projection that the type would have with these sizes as its limits, for deciding on a
+// command before its body is read. A size that's left out stays at its limit or cap.
+pub restricted fn CommandType.projection_from_declared_sizes(
+  self,
+  declared: [Declared],
+) -> Projection fails BadDeclaration {
+  weakens "Declared sizes are taken on trust, so a command that's over one can cost more than its projection."
+
+  lowered = declarations.with_declared(@sizes, declared)
+  projections.projection_for(@projection.command, @fixed, lowered, @field_rates) catch _ {
+    panic("lower limits can be projected too")
+  }
 }
