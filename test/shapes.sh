@@ -1,6 +1,6 @@
 #!/usr/bin/env bash
-# However a size is nested, a type's largest command costs exactly its projection, and the type
-# is refused if any one of its rates is left out.
+# However a size is nested, a type's largest command costs exactly its projection, and has the same
+# one of its own. The type is refused if any one of its rates is left out.
 #
 # A test can't generate types, so this puts each kind of size in each stack of up to two holders,
 # and a text in each stack of three. It writes out the largest value of each, and works out that
@@ -94,9 +94,12 @@ fn check<Command: Measured>(largest: Command, rates: [Rate], micros: Int) -> Int
   projection = command_type.projection
   cost = command_type.cost_of(largest) else 0s
   is_right = projection.cost.micros() == micros and cost == projection.cost
-  if is_right and projection.heaviest == Share { field: "r", cost } { return 0 }
+  own = command_type.projection_of(largest)
+  is_same = own.cost == projection.cost and own.heaviest == projection.heaviest
+  if is_right and is_same and projection.heaviest == Share { field: "r", cost } { return 0 }
   Console.print("{rates.map(rate => rate.field)} should cost {micros}us")
   Console.print("  projected: {projection.cost.micros()}us\n  largest: {cost.micros()}us")
+  Console.print("  its own projection: {own.cost.micros()}us")
   1
 }
 

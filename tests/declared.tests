@@ -1,6 +1,6 @@
 import admission {
   BadDeclaration, CommandType, CostsMore, Declared, Gate, Late, NotOutstanding, Projection, Share,
-  free,
+  free, per_byte, per_item,
 }
 import ./commands { mib }
 import ./storage { Put, append_type, put_many_type, put_type, scan_type, write_type, zeros }
@@ -91,4 +91,30 @@ test "a command is admitted by its header, and lowered by its body" {
 
   gate.finish(1)
   expect gate.queued == 2200us
+}
+
+type Touch<Name> = read(Name) | rename(Name, Int)
+type Long = Text where it.size <= 9
+type Short = Text where it.size <= 3
+
+data Loose { note: Long, touches: List<Touch<Long>> where it.size <= 5 }
+data Tight { note: Long where it.size <= 7, touches: List<Touch<Short>> where it.size <= 2 }
+
+type Micros = Int where 0 <= it <= 20
+type Divisor = Int where 1 <= it <= 9
+
+test "the projection is that of a type with those limits" (prices: [(Micros, Divisor); 4]) {
+  names: List<Text> = ["note", "touches", "touches[].read.0", "touches[].rename.0"]
+  var rates: List<admission.Rate> = [free("touches[].rename.1")]
+  for at, price in prices {
+    time = admission.Time(price.0 * 1us)
+    rates.push(
+      if at == 1 { per_item(names[at], time, price.1) } else { per_byte(names[at], time, price.1) }
+    )
+  }
+
+  sizes: List<(Text, Size)> = [(names[3], 3), (names[0], 7), (names[2], 3), (names[1], 2)]
+  projection = declare(admission.register<Loose>(200us, rates), sizes)
+  tight = admission.register<Tight>(200us, rates).projection
+  expect projection.cost == tight.cost and projection.heaviest == tight.heaviest
 }

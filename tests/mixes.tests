@@ -1,7 +1,7 @@
 // Draws the prices of a type with variants in and around collections, and compares its projection
 // with the cost of every command that has all of its sizes at their limits.
 
-import admission { CommandType, Rate, Share, free, per_byte, register }
+import admission { CommandType, Declared, Rate, Share, free, per_byte, register }
 
 type Short = Text where it.size <= 3
 type Long = Text where it.size <= 7
@@ -26,14 +26,19 @@ fn item_sizes(name: Str) -> List<Text> {
 
 data DrawnPrice { micros: Int where 0 <= it <= 12, divided_by: Int where 1 <= it <= 30 }
 
-fn request_type(prices: [DrawnPrice; 17]) -> CommandType<Request> {
-  names = item_sizes("body.many.0[]")
+fn text_sizes() -> List<Text> {
+  item_sizes("body.many.0[]")
     + item_sizes("body.one.0")
     + side_sizes("body.grid.0[].cells.0[]")
     + ["body.grid.0[].note.0"]
     + side_sizes("side")
+}
 
-  var rates: List<Rate> = [free("body.many.0"), free("body.grid.0"), free("body.grid.0[].cells.0")]
+const counts: List<Text> = ["body.many.0", "body.grid.0", "body.grid.0[].cells.0"]
+
+fn request_type(prices: [DrawnPrice; 17]) -> CommandType<Request> {
+  names = text_sizes()
+  var rates: List<Rate> = counts.map(name => free(name))
   for at, price in prices {
     rates.push(per_byte(names[at], admission.Time(price.micros * 1us), price.divided_by))
   }
@@ -109,4 +114,66 @@ test "no command costs more than its projection" (prices: [DrawnPrice; 17], requ
 test "any mix's own projection is its cost" (prices: [DrawnPrice; 17], request: Request) {
   requests = request_type(prices)
   expect requests.projection_of(request).cost == cost(requests, request.body, request.side)
+}
+
+// Every size that a value has, by hand. A name is listed once for each item that has it.
+fn in_side(name: Str, side: Side) -> List<(Text, Size)> {
+  match side {
+    :left(text) => [("{name}.left.0", text.size)]
+    :right(short, long) => [("{name}.right.0", short.size), ("{name}.right.1", long.size)]
+  }
+}
+
+fn in_item(name: Str, item: Item) -> List<(Text, Size)> {
+  match item {
+    :pair(side, text) => in_side("{name}.pair.0", side) + [("{name}.pair.1", text.size)]
+    :single(text) => [("{name}.single.0", text.size)]
+    :empty => []
+  }
+}
+
+fn in_row(name: Str, row: Row) -> List<(Text, Size)> {
+  match row {
+    :cells(cells) =>
+      cells.flat_map(side => in_side("{name}.cells.0[]", side)) + [("{name}.cells.0", cells.size)]
+    :note(text) => [("{name}.note.0", text.size)]
+  }
+}
+
+fn in_body(body: Body) -> List<(Text, Size)> {
+  match body {
+    :many(items) =>
+      items.flat_map(item => in_item("body.many.0[]", item)) + [("body.many.0", items.size)]
+    :one(item) => in_item("body.one.0", item)
+    :grid(rows) => rows.flat_map(row => in_row("body.grid.0[]", row)) + [("body.grid.0", rows.size)]
+  }
+}
+
+// The least that the request keeps to, for each of its type's sizes.
+fn tightest(request: Request) -> List<Declared> {
+  var found = List<(Text, Size)>()
+  if request.body is some(body) { found += in_body(body) }
+  if request.side is some(side) { found += in_side("side", side) }
+  (text_sizes() + counts).map(field => Declared {
+    field,
+    size: found.filter(entry => entry.0 == field).map(entry => entry.1).max() else 0,
+  })
+}
+
+test "a projection from sizes that a command keeps to is between its cost and its type's" (
+  prices: [DrawnPrice; 17],
+  request: Request,
+  is_left_out: [Bool; 20],
+) {
+  requests = request_type(prices)
+  every_size = tightest(request)
+  var some_sizes = List<Declared>()
+  for at, entry in every_size {
+    if not is_left_out[at] { some_sizes.push(entry) }
+  }
+
+  expect cost(requests, request.body, request.side)
+    <= requests.projection_from_declared_sizes(every_size).cost
+    <= requests.projection_from_declared_sizes(some_sizes).cost
+    <= requests.projection.cost
 }
