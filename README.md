@@ -1,6 +1,6 @@
 # admission
 
-A Stet package that keeps a storage service's queue within its latency bound. You declare each command as a record with limits on its fields, and give each field a rate. The gate adds a command's worst-case cost to the work that's waiting, and rejects the command if it could finish too late.
+A Stet package that keeps a storage service's queue within its latency bound. You declare each command as a record with limits on its fields, and give each field a rate. The gate adds a command's worst-case cost to the work that's waiting, and rejects the command if it could finish too late. To admit more, project each command by its own sizes.
 
 Add it to your project with `stet add PATH/TO/THIS/FOLDER storage/admission`.
 
@@ -42,6 +42,63 @@ demo/main.stet has more kinds of command. Build it with `stet build demo/main.st
 Rates and bounds are of type `Time`, a Duration that isn't negative. For one that's read from a setting, use `Time.of`.
 
 The gate doesn't hold or run commands, so give `admit` the projection of the one that you queue. To share a gate among tasks, declare `shared port Queue = Gate<Int> { admit, lower, finish }`.
+
+## From header to finish
+A type's projection covers its largest command, so it turns away small ones that would fit. This service admits a command by the size in its header, lowers it to its own projection once the body has arrived, and finishes it when it has run.
+```stet
+import storage/admission { CommandType, Declared, Gate, free, per_byte, register }
+
+const mib = 1 << 20
+
+data Put { key: Text where it.size <= 256, payload: List<u8> where it.size <= 4 * mib }
+
+fn on_header(edit gate: Gate<Int>, put: CommandType<Put>, id: Int, size: Size) {
+  completion = {
+    gate.admit(id, put.projection_from_declared_sizes([Declared { field: "payload", size }]))
+  } catch problem {
+    Console.print("#{id} refused: {problem}")
+    return
+  }
+
+  Console.print("#{id} admitted, and done within {completion}")
+}
+
+fn on_body(edit gate: Gate<Int>, put: CommandType<Put>, id: Int, command: Put) {
+  gate.lower(id, put.projection_of(command)) catch problem {
+    // It mustn't run, so give back its share.
+    Console.print("#{id} dropped: {problem}")
+    gate.finish(id)
+    return
+  }
+
+  Console.print("#{id} is ready to run, with {gate.queued} queued")
+}
+
+fn main() {
+  put = register<Put>(200us, [free("key"), per_byte("payload", 2ms, divided_by: mib)])
+  var gate = Gate<Int>.new(10ms)
+
+  on_header(edit gate, put, 1, 4 * mib)
+  on_body(edit gate, put, 1, Put { key: "a", payload: List.filled(4096, u8(0)) })
+
+  on_header(edit gate, put, 2, 5 * mib)
+
+  on_header(edit gate, put, 3, mib)
+  on_body(edit gate, put, 3, Put { key: "c", payload: List.filled(2 * mib, u8(0)) })
+
+  gate.finish(1)
+  Console.print("#1 finished, with {gate.queued} queued")
+}
+```
+```
+#1 admitted, and done within 8.2ms
+#1 is ready to run, with 0.208ms queued
+#2 refused: payload is declared over its limit of 4194304
+#3 admitted, and done within 2.408ms
+#3 dropped: Put counts for 2.2ms, and can't be raised to 4.2ms
+#1 finished, with 0s queued
+```
+If you already have the command, just admit it with `put.projection_of(command)`. That takes longer for a collection with more items, but not for a payload with more bytes.
 
 ## Limits and rates
 | A field that's | Is limited by | And its rate is |
@@ -86,6 +143,17 @@ Only `projection_of` checks a command against its caps. It fails with an `OverCa
 ```
 limits src/main.stet
   nobody may use storage/admission.register_with_assumed_caps
+```
+
+## Declared sizes
+Sizes are declared by the names that rates use. Inside a collection, a size is the most that any one item has. One that you leave out stays at its limit or cap, in every case of a variant, so declare the other cases' sizes as 0 if the header rules them out. A size is a `Size`, so use `Size.of` for a number that's read from a header.
+
+The list is refused as `:unknown_field`, `:repeated`, `:over_limit` or `:over_cap`, each with the name at fault. Any size may be declared for a free number that has no limit or cap.
+
+Declared sizes are taken on trust, so a command that's over one can cost more than its projection. `lower` tells you when it does. You can ban the call with or without banning assumed caps:
+```
+limits src/main.stet
+  nobody may use storage/admission.CommandType.projection_from_declared_sizes
 ```
 
 ## What's proved

@@ -1,6 +1,7 @@
 #!/usr/bin/env bash
-# An importer can't make up a cheaper projection, change a gate's total, or get round the ban on
-# assumed caps. Each attempt has to be refused by the compiler, and for the reason that's given.
+# An importer can't make up a cheaper projection, change a gate's total, or get round the bans on
+# assumed caps and declared sizes. Each attempt has to be refused by the compiler, and for the
+# reason that's given.
 
 set -euo pipefail
 
@@ -73,6 +74,13 @@ refused private-field 'gate.outstanding.clear()'
 
 # The function that takes caps without being marked is private.
 refused not-public 'put = admission.command_type<Put>(0s, [], [])'
+
+# Nor is there an unmarked way to project from sizes, or to change what a type was registered with.
+refused not-public 'projection = projection.at_sizes([0]) else return'
+refused not-listed '_ = declarations.with_declared([], [])' 'import storage/admission/declarations'
+refused private-field 'put.sizes.clear()'
+refused private-field 'put.field_rates.clear()'
+refused private-field 'put.fixed = 0s'
 
 # Asking whether this could have a claim stops the build, as README.md warns.
 refused unmet-trait '_ = register<Once>(0s, [per_byte("payload", 1us)])' \

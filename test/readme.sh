@@ -1,6 +1,6 @@
 #!/usr/bin/env bash
-# README.md's examples run as they're shown, in a project that adds this package, and its ban on
-# assumed caps stops that project's build.
+# README.md's examples run as they're shown, in a project that adds this package, and each of its
+# bans stops that project's build for its own call, and no other.
 
 set -euo pipefail
 
@@ -27,10 +27,13 @@ expect_output() {
   diff -u - printed <<< "$1"
 }
 
-[[ -z $(block 6) ]] || fail "README.md has an example that this script doesn't run"
+[[ -z $(block 9) ]] || fail "README.md has an example that this script doesn't run"
 
 block 1 > src/main.stet
 expect_output "$(block 2)"
+
+block 3 > src/main.stet
+expect_output "$(block 4)"
 
 # The other two are fragments, so they're given the first one's import and constant.
 preamble=$(block 1 | grep -E '^(import|const) ')
@@ -38,7 +41,7 @@ preamble=$(block 1 | grep -E '^(import|const) ')
 cat > src/main.stet <<END
 $preamble
 
-$(block 3)
+$(block 5)
 
 fn main() {
   read_type = register<Read>(0s, [free("offset"), per_byte("length", 2ms, divided_by: mib)])
@@ -54,27 +57,52 @@ $preamble
 data Append { payload: List<u8> }
 
 fn main() {
-$(block 4 | sed 's/^/  /')
-  Console.print("{append.projection.cost}")
+$(block 6 | sed 's/^/  /')
+  var gate = Gate<Int>.new(10ms)
+  _ = gate.admit(1, append.projection)
+  gate.lower(1, append.projection_of(Append { payload: [1] }))
+  Console.print("{append.projection.cost} {gate.queued.micros()}")
 }
 END
-expect_output '2.2ms'
+expect_output '2.2ms 201'
 
-expect_ban() {
+cp package.stet unlimited
+
+set_limits() {
   { cat unlimited; echo "$1"; } > package.stet
+}
+
+# Takes the limits, and the call that they should refuse.
+expect_ban() {
+  set_limits "$1"
   if stet build src/main.stet --dev -o banned > log 2>&1; then
     fail "this didn't stop the build: $1"
   fi
 
-  grep -q 'over-limits: .*register_with_assumed_caps' log || fail "$(cat log)"
+  grep -q "over-limits: .*$2" log || fail "$(cat log)"
 }
 
-cp package.stet unlimited
-
 # Any function can be banned by name, but this only catches one that's marked by `weakens`.
-expect_ban $'limits src/main.stet\n  nobody may use other opt-outs'
-expect_ban "$(block 5)"
+no_opt_outs=$'limits src/main.stet\n  nobody may use other opt-outs'
+no_caps=$(block 7)
+no_declared_sizes=$(block 8)
 
-# The ban leaves plain registration alone.
+# This program assumes a cap, projects from a command and lowers it, but declares nothing.
+expect_ban "$no_opt_outs" register_with_assumed_caps
+expect_ban "$no_caps" register_with_assumed_caps
+set_limits "$no_declared_sizes"
+expect_output '2.2ms 201'
+
+# This one declares sizes, but assumes no cap.
+block 3 > src/main.stet
+expect_ban "$no_opt_outs" projection_from_declared_sizes
+expect_ban "$no_declared_sizes" projection_from_declared_sizes
+set_limits "$no_caps"
+expect_output "$(block 4)"
+
+# The bans leave plain registration alone.
 block 1 > src/main.stet
-expect_output "$(block 2)"
+for limits in "$no_caps" "$no_declared_sizes"; do
+  set_limits "$limits"
+  expect_output "$(block 2)"
+done
