@@ -41,7 +41,7 @@ demo/main.stet has more kinds of command. Build it with `stet build demo/main.st
 
 Rates and bounds are of type `Time`, a Duration that isn't negative. For one that's read from a setting, use `Time.of`.
 
-The gate doesn't hold or run commands, so give `admit` the projection of the one that you queue. To share a gate among tasks, declare `shared port Queue = Gate<Int> { admit, lower, finish }`.
+The gate doesn't hold or run commands, so give `admit` and `lower` a projection that covers the one that you queue. To share a gate among tasks, declare `shared port Queue = Gate<Int> { admit, lower, finish }`.
 
 ## From header to finish
 A type's projection covers its largest command, so it turns away small ones that would fit. This service admits a command by the size in its header, lowers it to its own projection once the body has arrived, and finishes it when it has run.
@@ -160,7 +160,9 @@ limits src/main.stet
 Of the gate, for Int ids:
 - A command with an unused id is admitted exactly when the queued total plus its projected cost is within the bound. A rejection changes nothing.
 - A `Late` has the gate's bound, the time that the command would have finished, and its projection's `command`, `cost` and `heaviest`.
-- The queued total is always the sum of the outstanding commands' projections. Finishing a command takes off its own projection, once, and leaves the others alone. `admit` and `finish` never panic.
+- The queued total is always the sum of what the outstanding commands count for. Finishing a command takes that off, once, and leaves the others alone.
+- Lowering succeeds exactly when the id is outstanding and the new projection costs no more. The total then falls by the difference, and the other commands are left alone. Otherwise it fails with both amounts, or as not outstanding, and changes nothing.
+- What an outstanding command counts for never rises. `admit`, `lower` and `finish` never panic.
 
 Of registering, **starting from the sizes, names, cases and limits that were found in it:**
 - `register` succeeds exactly when no limit is missing or in doubt, no rate is missing, unknown, repeated or in the wrong unit, and the worst case can be counted.
@@ -171,15 +173,24 @@ Of registering, **starting from the sizes, names, cases and limits that were fou
 - The check that `register` runs refuses a type as `:unbounded` exactly when a text, a collection or a charged integer was found with no limit, leaving aside a charged integer that's in doubt. Failing that, it refuses the type as `:unreadable` or `:may_be_claimed` exactly when there's such an integer. Each of the three names a size that has that problem.
 - Caps are accepted exactly when each names a different size that has no limit. Each fills that limit and changes no other, and `register_with_assumed_caps` then decides and projects as `register` does.
 
-The proofs of registering are about calls that return, so they don't rule out a panic.
+Of projections for one command, **starting from the same, and from the sizes that were found in the command:**
+- `projection_of` succeeds exactly when no capped size is over its cap. The check that it runs names a size that is, and that size's cap.
+- Its cost is the fixed cost plus each rate at the command's size, rounded up. Its `heaviest` is the first of the fields that add most to that, and is none only if no field costs anything.
+- Declared sizes are accepted exactly when each names a different size, and is within any limit or cap that it has. A refusal names an entry that has that fault.
+- Their projection is worked out as `register`'s is, with each declared size as its limit, and the other limits as they were. It's never above the type's, whatever is declared.
+- A command's own projection is at most its type's if its sizes meet the conditions on `cost_of` above. It's at most one from declared sizes if they meet the same conditions at those sizes.
+
+The proofs of registering and of projections are about calls that return, so they don't rule out a panic.
 
 ## What's only tested
-Finding a type's sizes, names, cases and limits, which integers are in doubt, and a command's own sizes, is only tested. Nor is it proved that a real command's sizes meet the conditions on `cost_of` above. So "no command costs more than its projection" rests on that, as well as on the proofs. Also only tested are the exact amount that `cost_of` returns, which other refusal a bad type or cap gets, the wording of messages, and the gate with other ids or with several tasks.
-- Generated commands are compared with costs worked out by hand and with their projection, and the gate is compared with a plain list.
+Finding a type's sizes, names, cases and limits, which integers are in doubt, and a command's own sizes and the largest in any one item, is only tested. Nor is it proved that a real command's sizes meet the conditions on `cost_of` above, for its type or for declared sizes that it keeps to. So "no command costs more than its projection" rests on that, as well as on the proofs. Also only tested are the exact amount that `cost_of` returns, which other refusal a bad type or cap gets, which fault is named if there are several, the wording of messages, and the gate with other ids or with several tasks.
+- Generated commands are compared with costs worked out by hand, with their own and their type's projections, and with ones from declared sizes that they keep to. The gate is compared with a plain list.
+- With generated prices, a projection from declared sizes is compared with that of a type that has those limits.
 - With generated prices, every mix of full cases in a type with nested variants is compared with its projection, which also has to be within the allowance of its dearest case.
-- test/shapes.sh nests each kind of size in many ways, and checks that each type's largest command costs exactly its projection, and that each of its rates is needed.
+- test/shapes.sh nests each kind of size in many ways, and checks that each type's largest command costs exactly its own projection and its type's, and that each of its rates is needed.
+- test/bytes.sh times a command's own projection with payloads of 1 byte and of 16 MiB.
 - test/limits.sh writes an integer's limit in many ways and places, some behind a method that has a field's name and some on each side of its width, and checks that each is counted or refused as this page says.
-- test/readme.sh runs this page's examples in a project that adds the package, and checks that the ban on assumed caps stops its build.
+- test/readme.sh runs this page's examples in a project that adds the package, and checks that each ban stops the build for its own call, and not for the other.
 - test/misuse.sh checks that the compiler refuses an importer's attempts to make up a projection, or to change a gate's total or bound, and that a `unique` record whose fields are all `pub` doesn't build.
 
-Nothing here can check that your rates or caps are right, or that the projection that you give `admit` is the queued command's.
+Nothing here can check that your rates are right, or that the projection that you give `admit` or `lower` is the queued command's.

@@ -12,6 +12,7 @@ import ./mixes
 import ./projections
 import ./rates
 import ./refusals
+import ./tighter
 
 pub trait Measured = measures.Measured
 
@@ -56,6 +57,8 @@ pub type CommandType<Command> {
   sizes: List<Measure>,
   field_rates: List<Rate>,
 }
+  claim rates.are_limited(@sizes, @field_rates)
+  claim projections.is_projection_of(@projection, @fixed, @sizes, @field_rates)
 
 // Reads the limits on Command's fields, and works out its worst case: the fixed cost, plus each
 // rate at its field's limit, with a variant as its dearest case. Every text, collection and integer
@@ -110,6 +113,12 @@ fn command_type<Command: Measured>(
     fails
   }
 
+  claim if succeeds and measures.measures_of<Command>() returns found {
+    result.fixed == fixed
+      and result.field_rates == field_rates
+      and result.sizes == caps.with_caps(found, assumed)
+  }
+
   name = measures.command_name<Command>
   {
     sizes = caps.with_caps(measures.measures_of<Command>(), assumed)
@@ -137,12 +146,26 @@ pub fn CommandType.cost_of<Command: Measured>(self, command: Command) -> Time? {
 // is over its assumed cap. It looks at a collection's items, but never at bytes.
 pub fn CommandType.projection_of<Command: Measured>(self, command: Command) -> Projection
     fails OverCap {
+  spec found = @projection.charges.filter_map(charge => measures.size_in(command, charge.route))
+
+  claim succeeds == every size in @sizes { not caps.is_over_cap(command, size) }
+  claim if succeeds {
+    found.size == @projection.charges.size
+      and result.cost.micros()
+        == @fixed.micros() + mixes.cost_between(@projection.charges, found, 0, found.size)
+      and costs.is_heaviest_at(result.heaviest, @projection.charges, found)
+  }
+
+  claim if succeeds and mixes.can_fit(@projection.charges, found) {
+    result.cost <= @projection.cost
+  }
+
   caps.check_caps(command, @sizes)
-  found = @projection.charges.map(charge => {
+  sizes = @projection.charges.map(charge => {
     measures.size_in(command, charge.route) else panic("a size is within its type's worst case")
   })
 
-  @projection.at_sizes(found) else panic("a cost is within its type's worst case")
+  @projection.at_sizes(sizes) else panic("a cost is within its type's worst case")
 }
 
 // Returns the projection that the type would have with these sizes as its limits, for deciding on a
@@ -153,8 +176,29 @@ pub restricted fn CommandType.projection_from_declared_sizes(
 ) -> Projection fails BadDeclaration {
   weakens "Declared sizes are taken on trust, so a command that's over one can cost more than its projection."
 
+  claim succeeds == declarations.are_allowed(declared, @sizes)
+  claim if fails BadDeclaration(fault) { declarations.is_fault(fault, declared, @sizes) }
+  claim if succeeds {
+    projections.is_projection_of(
+      result,
+      @fixed,
+      declarations.with_declared(@sizes, declared),
+      @field_rates,
+    )
+  }
+
+  // Whatever is declared, it's never above the type's.
+  claim if succeeds {
+    result.cost <= @projection.cost and tighter.are_within(result.charges, @projection.charges)
+  }
+
   lowered = declarations.with_declared(@sizes, declared)
-  projections.projection_for(@projection.command, @fixed, lowered, @field_rates) catch _ {
+  projection = projections.projection_for(
+    @projection.command, @fixed, lowered, @field_rates,
+  ) catch _ {
     panic("lower limits can be projected too")
   }
+
+  proof tighter.charges_fall(projection.charges, @projection.charges, lowered, @sizes, @field_rates)
+  projection
 }

@@ -86,6 +86,31 @@ pub spec fn worst_share(field: Str, charges: [Charge]) -> Int {
   worst_of(charges.filter(charge => charge.field == field), 0, false)
 }
 
+// What a field adds to one command, which has these sizes.
+pub spec fn share_at(field: Str, charges: [Charge], sizes: [Size]) -> Int {
+  require sizes.size == charges.size
+
+  range_list(0, sizes.size)
+    .sum(at => if charges[at].field == field { price_of(charges[at].price, sizes[at]) } else { 0 })
+}
+
+// No field adds more to that command than this one, and none that adds as much comes before it. If
+// there's none, no field adds anything.
+pub spec fn is_heaviest_at(heaviest: Share?, charges: [Charge], sizes: [Size]) -> Bool {
+  require sizes.size == charges.size
+
+  share = heaviest
+    else return every charge in charges { share_at(charge.field, charges, sizes) == 0 }
+  most = share.cost.micros()
+  most > 0
+    and most == share_at(share.field, charges, sizes)
+    and (every charge in charges { share_at(charge.field, charges, sizes) <= most })
+    and any at, charge in charges {
+      charge.field == share.field
+        and every earlier in charges[..at] { share_at(earlier.field, charges, sizes) < most }
+    }
+}
+
 // No field can add more than this one does. If there's none, no field can add anything.
 pub spec fn is_heaviest(heaviest: Share?, charges: [Charge]) -> Bool {
   if heaviest is some(share) {
@@ -197,10 +222,39 @@ internal fn Projection.cost_at(self, sizes: [Size]) -> Time? {
 internal fn Projection.at_sizes(self, sizes: [Size]) -> Projection? {
   require sizes.size == @charges.size
 
+  spec cost = @fixed.micros() + mixes.cost_between(@charges, sizes, 0, sizes.size)
+  claim if result is some(own) {
+    own.command == @command
+      and own.cost.micros() == cost
+      and is_heaviest_at(own.heaviest, @charges, sizes)
+  } else {
+    cost > longest_time.micros()
+  }
+
+  claim if mixes.can_fit(@charges, sizes) { result is some(own) and own.cost <= @cost }
+
   // The command has made its choice of cases, and a collection may have several, so all are added.
   exact =
     List.filled_by(sizes.size, at => Charge { ..@charges[at], cases: [], max_size: sizes[at] })
+  proof mixes.worst_covers(@charges, sizes)
+  proof plain_worst(exact)
+  prove worst_of(exact, 0, false) == mixes.cost_between(@charges, sizes, 0, sizes.size)
+  prove every charge in @charges {
+    worst_share(charge.field, exact) == share_at(charge.field, @charges, sizes)
+  } by {
+    plain_worst(exact.filter(other => other.field == charge.field))
+  }
+
   project(@command, @fixed, exact)
+}
+
+// With no variants, the worst case is a plain sum.
+proof fn plain_worst(charges: [Charge]) {
+  require every charge in charges { charge.cases.is_empty() }
+  claim worst_of(charges, 0, false)
+    == charges.sum(charge => price_of(charge.price, charge.max_size))
+
+  if charges.size > 0 { plain_worst(charges[1..]) }
 }
 
 fn share_of(field: Str, charges: [Charge]) -> Share {

@@ -3,6 +3,7 @@
 must only panic explicitly
 
 import ./measures { Measure }
+import ./tighter
 
 // The most bytes or items that one command has in a field, or the value of an integer. Inside a
 // collection, it's the most that any one item has.
@@ -61,6 +62,7 @@ pub fn with_declared(measures: [Measure], declared: [Declared]) -> List<Measure>
     fails BadDeclaration {
   claim succeeds == are_allowed(declared, measures)
   claim if fails BadDeclaration(fault) { is_fault(fault, declared, measures) }
+  claim if succeeds { tighter.are_tighter(result, measures) }
   claim if succeeds {
     result.size == measures.size and every at, measure in measures {
       (every entry in declared {

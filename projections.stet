@@ -30,6 +30,7 @@ pub fn projection_for(
   field_rates: [Rate],
 ) -> Projection fails Problem {
   claim succeeds == can_project(fixed, measures, field_rates)
+  claim if succeeds { rates.are_limited(measures, field_rates) }
   claim if succeeds {
     result.command == command and is_projection_of(result, fixed, measures, field_rates)
   }

@@ -38,6 +38,20 @@ pub spec fn worst_size(measure: Measure, measures: [Measure]) -> Int {
   if measure.name.starts_with(last.name + "[]") { so_far * (last.limit else 0) } else { so_far }
 }
 
+// Each collection whose items it's named as being in has a limit.
+pub spec fn is_enclosed(measure: Measure, measures: [Measure]) -> Bool {
+  every outer in measures {
+    outer.limit is not none or not measure.name.starts_with(outer.name + "[]")
+  }
+}
+
+// Each size that's charged for has a limit, and so has every collection around it.
+pub spec fn are_limited(measures: [Measure], rates: [Rate]) -> Bool {
+  every measure in measures {
+    if is_charged(measure, rates) { measure.limit is not none and is_enclosed(measure, measures) }
+  }
+}
+
 spec fn are_distinct(rates: [Rate]) -> Bool {
   every i in 0..rates.size {
     every j in 0..i { rates[j].field != rates[i].field }
@@ -125,6 +139,7 @@ pub fn charges_for(measures: [Measure], rates: [Rate]) -> List<Charge> fails Pro
 
   claim succeeds == is_acceptable(measures, rates)
   claim if succeeds { are_charges_for(result, measures, rates) }
+  claim if succeeds { are_limited(measures, rates) }
 
   // Nothing that has a size is free unless a rate says so.
   claim if succeeds {
@@ -221,6 +236,7 @@ fn price_for(measure: Measure, rates: [Rate]) -> Price? {
 fn total_limit(measure: Measure, measures: [Measure]) -> Size? {
   spec exact = worst_size(measure, measures)
   claim if result is some(size) { size == exact } else { exact > 1 << 56 }
+  claim is_enclosed(measure, measures)
 
   own_limit = measure.limit else panic("a charged size has a limit")
   var total: Size? = own_limit
