@@ -44,7 +44,6 @@ pub proof fn charges_fall(
     size_falls(charged_low[at], measure, lowered, measures)
   }
 
-  prove every at in 0..charged.size { low[at].price == high[at].price }
   worst_falls(low, high, 0, false)
 }
 
