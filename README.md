@@ -150,6 +150,8 @@ Sizes are declared by the names that rates use. Inside a collection, a size is t
 
 The list is refused as `:unknown_field`, `:repeated`, `:over_limit` or `:over_cap`, each with the name at fault. Any size may be declared for a free number that has no limit or cap.
 
+The call takes about as long as registering does. That's under a microsecond for a Put, but some 20ms for a type with 1,000 sizes.
+
 Declared sizes are taken on trust, so a command that's over one can cost more than its projection. `lower` tells you when it does. You can ban the call with or without banning assumed caps:
 ```
 limits src/main.stet
