@@ -13,6 +13,8 @@ None.
 7. Nothing that has a size is free unless a rate says so.
 8. A command never costs more than its own projection, or than one from declared sizes that it keeps to. Neither is ever above its type's.
 9. Once a command is admitted, what it counts for never rises.
+10. A command is charged for every block that it uses, and for no more.
+11. A rate with no block size, or one of 1, charges for exactly the bytes that there are.
 
 ## Other rules
 - Every text and collection needs a limit, at any depth and even if it's free. A free number needs none.
@@ -35,9 +37,11 @@ None.
 - A `unique` record needs one field that's private or readonly, and one is enough.
 - A word in a condition's string counts as a mention if any of its strings has a brace, several lines or a run of backticks.
 - A type that holds itself is refused, and so is one whose line skips a field.
-- Each rate's part of a cost is rounded up to a whole microsecond.
-- A collection's variant gets its extra 1us only for a rate that isn't a whole number of microseconds for each byte or item, and only if more than one of its cases is charged for. It counts toward the field's share.
-- A command type is refused if a rate is missing, misspelled, repeated or in the wrong unit, or if its worst case is over 18,000 years or 2^56 bytes or items.
-- The field that contributed most is one of the command's own, and goes by what it adds to the projection. The first one wins a tie. It's named even if the fixed cost or the waiting work is larger, unless no field costs anything.
+- A rate by the byte can have a block size, which is any Int from 1. Each text, collection of bytes or integer is rounded up to whole blocks by itself, even inside a collection. A rate by the item that's built by hand with a block size is in the wrong unit.
+- Limits, caps and declared sizes are written, checked and reported in real bytes. A projection from them rounds each item's up to whole blocks, as rules 2 and 8 need.
+- Each rate's part of a cost is rounded up to a whole microsecond, once, after its items' blocks are added up.
+- A collection's variant gets its extra 1us only for a rate that isn't a whole number of microseconds for each byte or item, whatever its block size, and only if more than one of its cases is charged for. It counts toward the field's share.
+- A command type is refused if a rate is missing, misspelled, repeated or in the wrong unit, or if its worst case is over 18,000 years or 2^56 bytes or items. There, bytes are counted in whole blocks.
+- The field that contributed most is one of the command's own, and goes by what it adds to the projection, in whole blocks. The first one wins a tie. It's named even if the fixed cost or the waiting work is larger, unless no field costs anything.
 - An integer that's charged for and is negative counts as zero, so -1 can't stand for "no limit".
 - A cap can only be assumed where there's no limit. It's refused on a field that has one, even if that's only an integer's width.
