@@ -12,9 +12,12 @@ pub type Unit = bytes | items | number
 // value. In a collection it's 0 for the items or a Map's keys, and 1 for a Map's values.
 pub type Route = List<Int>
 
-// How a size inside a collection is taken over its items. A rate is for their sum, and a cap is for
-// each one, so for the largest.
-pub type Tally = sum | largest
+// How many bytes a disk writes at once.
+pub type BlockSize = Int where it >= 1
+
+// How a size inside a collection is taken over its items. A rate is for their sum, with each one
+// rounded up to whole blocks. A cap is for each one's real size, so for the largest.
+pub type Tally = sum(BlockSize) | largest
 
 // What can't be read, and might limit an integer whose author gave it no limit that counts.
 pub type Doubt = condition | hidden_claim
@@ -96,9 +99,31 @@ pub trait Measured: Openness reads {
   internal size_at(self, route: [Int], tally: Tally) -> Size? uses nothing
 }
 
-pub fn size_in(command: any Measured, route: [Int]) -> Size? { command.size_at(route, :sum) }
+pub fn size_in(command: any Measured, route: [Int], block_size: BlockSize = 1) -> Size? {
+  command.size_at(route, :sum(block_size))
+}
 
 pub fn largest_in(command: any Measured, route: [Int]) -> Size? { command.size_at(route, :largest) }
+
+// The bytes in the fewest blocks that hold this size.
+pub spec fn in_blocks(size: Int, block_size: BlockSize) -> Int {
+  (size + block_size - 1) / block_size * block_size
+}
+
+// Returns none if the blocks are too large for a Size.
+pub fn whole_blocks(size: Size, block_size: BlockSize) -> Size? {
+  spec exact = in_blocks(size, block_size)
+  claim if result is some(bytes) { bytes == exact } else { exact > 1 << 56 }
+
+  // No block is left out or only partly counted, and none is counted that holds nothing.
+  claim if result is some(bytes) {
+    bytes % block_size == 0 and bytes - block_size < size <= bytes
+  }
+
+  claim if size % block_size == 0 { result == size }
+
+  Size.of(size.round_up(block_size))
+}
 
 // Naming this stops the build unless Command is a record.
 pub const command_name<Command: Measured>: Str = name_of_record<Command>()
@@ -304,13 +329,13 @@ Frozen<T: Measured + Owned> is Measured {
 Text is Measured {
   fn describe(at: Position, edit found: List<Measure>) { found.push(at.measure(:bytes)) }
 
-  fn size_at(self, _route: [Int], _tally: Tally) -> Size? { @size }
+  fn size_at(self, _route: [Int], tally: Tally) -> Size? { tally.of_one(@size) }
 }
 
 Str is Measured {
   fn describe(at: Position, edit found: List<Measure>) { found.push(at.measure(:bytes)) }
 
-  fn size_at(self, _route: [Int], _tally: Tally) -> Size? { @size }
+  fn size_at(self, _route: [Int], tally: Tally) -> Size? { tally.of_one(@size) }
 }
 
 fn describe_collection<Item: Measured>(at: Position, edit found: List<Measure>) {
@@ -323,15 +348,23 @@ fn describe_collection<Item: Measured>(at: Position, edit found: List<Measure>) 
 }
 
 fn size_in_items(items: [any Measured], route: [Int], tally: Tally) -> Size? {
-  if route.is_empty() { return items.size }
+  if route.is_empty() { return tally.of_one(items.size) }
   tally.of(items.map(item => item.size_at(route[1..], tally)))
+}
+
+// What one text, collection or integer counts for.
+fn Tally.of_one(self, size: Size) -> Size? {
+  match self {
+    :sum(block_size) => whole_blocks(size, block_size)
+    :largest => size
+  }
 }
 
 fn Tally.of(self, sizes: [Size?]) -> Size? {
   var so_far: Size = 0
   for size in sizes {
     so_far = match self {
-      :sum => try Size.of(so_far + try size)
+      :sum(_) => try Size.of(so_far + try size)
       :largest => max(so_far, try size)
     }
   }
@@ -363,7 +396,7 @@ Set<T: Measured> is Measured {
   fn describe(at: Position, edit found: List<Measure>) { describe_collection<T>(at, edit found) }
 
   fn size_at(self, route: [Int], tally: Tally) -> Size? {
-    if route.is_empty() { return @size }
+    if route.is_empty() { return tally.of_one(@size) }
     tally.of(@map(item => item.size_at(route[1..], tally)))
   }
 }
@@ -376,7 +409,7 @@ Map<K: Measured, V: Measured> is Measured {
   }
 
   fn size_at(self, route: [Int], tally: Tally) -> Size? {
-    step = route.first() else return @size
+    step = route.first() else return tally.of_one(@size)
     rest = route[1..]
     if step == 0 { return tally.of(@map((key, _) => key.size_at(rest, tally))) }
     tally.of(@map((_, value) => value.size_at(rest, tally)))
@@ -439,7 +472,9 @@ every Whole is Measured {
 
   fn describe(at: Position, edit found: List<Measure>) { found.push(at.integer(Self.largest)) }
 
-  fn size_at(self, _route: [Int], _tally: Tally) -> Size? { Size.of(max(@widened(), 0)) }
+  fn size_at(self, _route: [Int], tally: Tally) -> Size? {
+    tally.of_one(try Size.of(max(@widened(), 0)))
+  }
 }
 
 // A command's author didn't write these types' ranges, so an Ascii's counts as a width, and a
@@ -447,13 +482,13 @@ every Whole is Measured {
 Ascii is Measured {
   fn describe(at: Position, edit found: List<Measure>) { found.push(at.integer(0x7f)) }
 
-  fn size_at(self, _route: [Int], _tally: Tally) -> Size? { self }
+  fn size_at(self, _route: [Int], tally: Tally) -> Size? { tally.of_one(self) }
 }
 
 SafeInt is Measured {
   fn describe(at: Position, edit found: List<Measure>) { found.push(at.integer(none)) }
 
-  fn size_at(self, _route: [Int], _tally: Tally) -> Size? { max(self, 0) }
+  fn size_at(self, _route: [Int], tally: Tally) -> Size? { tally.of_one(max(self, 0)) }
 }
 
 // These take the same room whatever their value, and don't count anything.

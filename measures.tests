@@ -307,3 +307,65 @@ test "the largest size is only too large to count if one item's is" {
   expect largest(full)[7] == 1 << 56
   expect largest(Nested { ..empty, counts: Map.of_pairs([("a", 1), ("b", 1 << 60)]) })[7] is none
 }
+
+test "a size is rounded up to the fewest blocks that hold it" {
+  expect whole_blocks(0, each(1, 4096, Int.max_value())) == 0
+  expect whole_blocks(each(1, 4096), 4096) == 4096
+  expect whole_blocks(4097, 4096) == 8192
+  expect whole_blocks(7, 3) == 9
+}
+
+test "blocks that are too large to count aren't cut short" {
+  expect whole_blocks(1 << 56, 4096) == 1 << 56
+  expect whole_blocks(1 << 56, each(3, Int.max_value())) is none
+}
+
+fn sizes_of<Command: Measured>(command: Command, block_size: BlockSize) -> List<Size?> {
+  measures_of<Command>().map(measure => {
+    size_in(command, measure.route, if measure.unit is :items { 1 } else { block_size })
+  })
+}
+
+data Kinds {
+  text: Text,
+  borrowed: Str,
+  list: List<u8>,
+  slice: [u8],
+  array: [u8; 11],
+  set: Set<u8>,
+  number: Int,
+  negative: i8,
+  letter: Ascii,
+  safe: SafeInt,
+  absent: Text?,
+}
+
+test "each kind of size is rounded up to whole blocks" {
+  command = Kinds {
+    text: "a",
+    borrowed: "0123456789",
+    list: [],
+    slice: "abc".bytes,
+    array: [0; 11],
+    set: Set.of([u8(1), 2]),
+    number: 21,
+    negative: -1,
+    letter: 'A',
+    safe: 31,
+    absent: none,
+  }
+
+  expect sizes_of(command, 1) == [1, 10, 0, 3, 11, 2, 21, 0, 65, 31, 0]
+  expect sizes_of(command, 10) == [10, 10, 0, 10, 20, 10, 30, 0, 70, 40, 0]
+}
+
+test "inside a collection, each item is rounded up by itself" {
+  command = Nested {
+    rows: [["a", "bcde"], [], ["fg", "", "hijkl"]],
+    tags: Set.of([Text("a"), "b"]),
+    counts: Map.of_pairs([("a", 7), ("bc", -9), ("d", 1)]),
+    ends: [none, "abcde"],
+  }
+
+  expect sizes_of(command, 4) == [3, 5, 20, 2, 8, 3, 12, 12, 2, 8]
+}
