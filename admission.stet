@@ -18,6 +18,7 @@ pub trait Measured = measures.Measured
 
 pub type Time = costs.Time
 pub type Divisor = costs.Divisor
+pub type BlockSize = measures.BlockSize
 pub type Price = costs.Price
 pub type Share = costs.Share
 pub type Projection = costs.Projection
@@ -36,9 +37,15 @@ pub type CostsMore = gate.CostsMore
 pub type NotOutstanding = gate.NotOutstanding
 
 // Charges time / divided_by for each byte of a text or a list of bytes, or for each one that an
-// integer asks for. So `per_byte("value", 2ms, divided_by: 1 << 20)` is 2 ms a MiB.
-pub fn per_byte(field: Str, time: Time, divided_by: Divisor = 1) -> Rate {
-  Rate { field, basis: :per_byte(Price { time, divided_by }) }
+// integer asks for. So `per_byte("value", 2ms, divided_by: 1 << 20)` is 2 ms a MiB. The size is
+// first rounded up to whole blocks, and inside a collection, each item's is by itself.
+pub fn per_byte(
+  field: Str,
+  time: Time,
+  divided_by: Divisor = 1,
+  block_size: BlockSize = 1,
+) -> Rate {
+  Rate { field, basis: :per_byte(Price { time, divided_by, block_size }) }
 }
 
 // Charges time / divided_by for each item of a collection, or for each one that an integer asks
@@ -61,8 +68,8 @@ pub type CommandType<Command> {
   claim projections.is_projection_of(@projection, @fixed, @sizes, @field_rates)
 
 // Reads the limits on Command's fields, and works out its worst case: the fixed cost, plus each
-// rate at its field's limit, with a variant as its dearest case. Every text, collection and integer
-// needs a rate, which may be `free`.
+// rate at its field's limit in whole blocks, with a variant as its dearest case. Every text,
+// collection and integer needs a rate, which may be `free`.
 pub fn register<Command: Measured>(fixed: Time, field_rates: [Rate]) -> CommandType<Command>
     fails Refusal {
   claim if measures.measures_of<Command>() returns found {
@@ -129,16 +136,21 @@ fn command_type<Command: Measured>(
   }
 }
 
+// How many bytes or items the command is charged for, in whole blocks.
+fn charged_size(command: any Measured, charge: costs.Charge) -> Size? {
+  measures.size_in(command, charge.route, charge.price.block_size)
+}
+
 // Returns what one command costs by the same rates, for comparing them with the times that you
 // measure. It's none if that's too much to count, which takes a field that's over its assumed cap.
 pub fn CommandType.cost_of<Command: Measured>(self, command: Command) -> Time? {
-  spec found = @projection.charges.filter_map(charge => measures.size_in(command, charge.route))
+  spec found = @projection.charges.filter_map(charge => charged_size(command, charge))
   spec is_within_limits = mixes.can_fit(@projection.charges, found)
 
   claim if is_within_limits { result is some(cost) and cost <= @projection.cost }
 
   var sizes = List<Size>()
-  for charge in @projection.charges { sizes.push(try measures.size_in(command, charge.route)) }
+  for charge in @projection.charges { sizes.push(try charged_size(command, charge)) }
   @projection.cost_at(sizes)
 }
 
@@ -146,7 +158,7 @@ pub fn CommandType.cost_of<Command: Measured>(self, command: Command) -> Time? {
 // is over its assumed cap. It looks at a collection's items, but never at bytes.
 pub fn CommandType.projection_of<Command: Measured>(self, command: Command) -> Projection
     fails OverCap {
-  spec found = @projection.charges.filter_map(charge => measures.size_in(command, charge.route))
+  spec found = @projection.charges.filter_map(charge => charged_size(command, charge))
 
   claim succeeds == every size in @sizes { not caps.is_over_cap(command, size) }
   claim if succeeds {
@@ -162,7 +174,7 @@ pub fn CommandType.projection_of<Command: Measured>(self, command: Command) -> P
 
   caps.check_caps(command, @sizes)
   sizes = @projection.charges.map(charge => {
-    measures.size_in(command, charge.route) else panic("a size is within its type's worst case")
+    charged_size(command, charge) else panic("a size is within its type's worst case")
   })
 
   @projection.at_sizes(sizes) else panic("a cost is within its type's worst case")

@@ -2,7 +2,7 @@
 
 must only panic explicitly
 
-import ./measures { Case, Route }
+import ./measures { BlockSize, Case, Route }
 import ./mixes
 
 // Half of a Duration's range, which is about 18,000 years, so that adding two is always exact.
@@ -11,8 +11,9 @@ pub const longest_time = 576_460_752_303_423_488us
 pub type Time = Duration where 0s <= it <= longest_time
 pub type Divisor = Int where it >= 1
 
-// One byte or item costs time / divided_by, which may be far less than a microsecond.
-pub data Price { time: Time, divided_by: Divisor }
+// One byte or item costs time / divided_by, which may be far less than a microsecond. Bytes are
+// rounded up to whole blocks as they're counted, so every size that's priced here already has been.
+pub data Price { time: Time, divided_by: Divisor, block_size: BlockSize = 1 }
 
 // A size that's charged for. `field` is the command's own field that it's in.
 pub data Charge { field: Text, route: Route, cases: List<Case>, price: Price, max_size: Size }

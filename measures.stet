@@ -99,7 +99,7 @@ pub trait Measured: Openness reads {
   internal size_at(self, route: [Int], tally: Tally) -> Size? uses nothing
 }
 
-pub fn size_in(command: any Measured, route: [Int], block_size: BlockSize = 1) -> Size? {
+pub fn size_in(command: any Measured, route: [Int], block_size: BlockSize) -> Size? {
   command.size_at(route, :sum(block_size))
 }
 
@@ -122,6 +122,7 @@ pub fn whole_blocks(size: Size, block_size: BlockSize) -> Size? {
 
   claim if size % block_size == 0 { result == size }
 
+  if block_size == 1 { return size }  // This saves a division for each item of a collection.
   Size.of(size.round_up(block_size))
 }
 
@@ -349,7 +350,12 @@ fn describe_collection<Item: Measured>(at: Position, edit found: List<Measure>) 
 
 fn size_in_items(items: [any Measured], route: [Int], tally: Tally) -> Size? {
   if route.is_empty() { return tally.of_one(items.size) }
-  tally.of(items.map(item => item.size_at(route[1..], tally)))
+  var so_far: Size = 0
+  for item in items {
+    so_far = try tally.add(so_far, try item.size_at(route[1..], tally))
+  }
+
+  so_far
 }
 
 // What one text, collection or integer counts for.
@@ -360,16 +366,11 @@ fn Tally.of_one(self, size: Size) -> Size? {
   }
 }
 
-fn Tally.of(self, sizes: [Size?]) -> Size? {
-  var so_far: Size = 0
-  for size in sizes {
-    so_far = match self {
-      :sum(_) => try Size.of(so_far + try size)
-      :largest => max(so_far, try size)
-    }
+fn Tally.add(self, so_far: Size, size: Size) -> Size? {
+  match self {
+    :sum(_) => Size.of(so_far + size)
+    :largest => max(so_far, size)
   }
-
-  so_far
 }
 
 List<T: Measured> is Measured {
@@ -397,7 +398,12 @@ Set<T: Measured> is Measured {
 
   fn size_at(self, route: [Int], tally: Tally) -> Size? {
     if route.is_empty() { return tally.of_one(@size) }
-    tally.of(@map(item => item.size_at(route[1..], tally)))
+    var so_far: Size = 0
+    for item in self {
+      so_far = try tally.add(so_far, try item.size_at(route[1..], tally))
+    }
+
+    so_far
   }
 }
 
@@ -411,8 +417,13 @@ Map<K: Measured, V: Measured> is Measured {
   fn size_at(self, route: [Int], tally: Tally) -> Size? {
     step = route.first() else return tally.of_one(@size)
     rest = route[1..]
-    if step == 0 { return tally.of(@map((key, _) => key.size_at(rest, tally))) }
-    tally.of(@map((_, value) => value.size_at(rest, tally)))
+    var so_far: Size = 0
+    for key, value in self {
+      size = if step == 0 { key.size_at(rest, tally) } else { value.size_at(rest, tally) }
+      so_far = try tally.add(so_far, try size)
+    }
+
+    so_far
   }
 }
 

@@ -3,7 +3,7 @@
 must only panic explicitly
 
 import ./costs { Charge, Price }
-import ./measures { Doubt, Measure }
+import ./measures { BlockSize, Doubt, Measure, in_blocks, whole_blocks }
 import ./refusals { Problem }
 
 pub type Basis = per_byte(Price) | per_item(Price) | free
@@ -31,10 +31,11 @@ spec fn is_doubted(name: Str, doubt: Doubt, measures: [Measure], rates: [Rate]) 
   }
 }
 
-// A size's own limit, times the limit of each collection whose items it's named as being in.
-pub spec fn worst_size(measure: Measure, measures: [Measure]) -> Int {
-  last = measures.last() else return measure.limit else 0
-  so_far = worst_size(measure, measures[..measures.size - 1])
+// A size's own limit in whole blocks, times the limit of each collection whose items it's named as
+// being in.
+pub spec fn worst_size(measure: Measure, block_size: BlockSize, measures: [Measure]) -> Int {
+  last = measures.last() else return in_blocks(measure.limit else 0, block_size)
+  so_far = worst_size(measure, block_size, measures[..measures.size - 1])
   if measure.name.starts_with(last.name + "[]") { so_far * (last.limit else 0) } else { so_far }
 }
 
@@ -71,7 +72,7 @@ spec fn is_charge_for(
   charge.field == measure.field()
     and charge.route == measure.route
     and charge.cases == measure.cases
-    and charge.max_size == worst_size(measure, measures)
+    and charge.max_size == worst_size(measure, charge.price.block_size, measures)
     and every rate in rates { rate.field != measure.name or has_price(rate, charge.price) }
 }
 
@@ -85,6 +86,7 @@ pub spec fn are_charges_for(charges: [Charge], measures: [Measure], rates: [Rate
 spec fn is_in_unit(rate: Rate, measure: Measure) -> Bool {
   not (rate.basis is :per_byte(_) and measure.unit is :items)
     and not (rate.basis is :per_item(_) and measure.unit is :bytes)
+    and not (rate.basis is :per_item(price) and price.block_size != 1)
 }
 
 // It has a rate, and that's in the right unit.
@@ -94,7 +96,11 @@ spec fn is_rated(measure: Measure, rates: [Rate]) -> Bool {
 }
 
 spec fn can_be_counted(measure: Measure, measures: [Measure], rates: [Rate]) -> Bool {
-  not is_charged(measure, rates) or worst_size(measure, measures) <= 1 << 56
+  every rate in rates {
+    if rate.field == measure.name and rate.basis is :per_byte(price) | :per_item(price) {
+      worst_size(measure, price.block_size, measures) <= 1 << 56
+    }
+  }
 }
 
 // Nothing is wrong with the limits or the rates.
@@ -166,7 +172,7 @@ pub fn charges_for(measures: [Measure], rates: [Rate]) -> List<Charge> fails Pro
     }
 
     price = price_for(measure, rates) else continue
-    max_size = total_limit(measure, measures) else fail Problem.too_large
+    max_size = total_limit(measure, price.block_size, measures) else fail Problem.too_large
     charges.push(Charge {
       field: measure.field(),
       route: measure.route,
@@ -226,20 +232,21 @@ fn price_for(measure: Measure, rates: [Rate]) -> Price? {
 
   match (rate.basis, measure.unit) {
     (:free, _) => none
+    (:per_item(price), _) if price.block_size != 1 => fail Problem.wrong_unit(measure.name)
     (:per_byte(price), :bytes | :number) | (:per_item(price), :items | :number) => price
     (:per_byte(_), :items) | (:per_item(_), :bytes) => fail Problem.wrong_unit(measure.name)
   }
 }
 
-// The most that a size can come to over a whole command, with every collection around it full.
-// Returns none if that's too large for a Size.
-fn total_limit(measure: Measure, measures: [Measure]) -> Size? {
-  spec exact = worst_size(measure, measures)
+// The most that a size can come to over a whole command, with every collection around it full and
+// each item in blocks of its own. Returns none if that's too large for a Size.
+fn total_limit(measure: Measure, block_size: BlockSize, measures: [Measure]) -> Size? {
+  spec exact = worst_size(measure, block_size, measures)
   claim if result is some(size) { size == exact } else { exact > 1 << 56 }
   claim is_enclosed(measure, measures)
 
   own_limit = measure.limit else panic("a charged size has a limit")
-  var total: Size? = own_limit
+  var total = whole_blocks(own_limit, block_size)
   for collection in measures {
     if not measure.is_inside(collection) { continue }
     count = collection.limit else panic("a collection has a limit")

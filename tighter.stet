@@ -1,7 +1,7 @@
 // Proves that lower limits never give a higher projection. None of this is built.
 
 import ./costs { Charge, Projection }
-import ./measures { Measure }
+import ./measures { BlockSize, Measure }
 import ./mixes
 import ./rates { Rate }
 
@@ -41,7 +41,7 @@ pub proof fn charges_fall(
   charged_low = lowered.filter(measure => rates.is_charged(measure, field_rates))
   same_are_charged(lowered, measures, field_rates)
   prove every at, measure in charged { low[at].max_size <= high[at].max_size } by {
-    size_falls(charged_low[at], measure, lowered, measures)
+    size_falls(charged_low[at], measure, high[at].price.block_size, lowered, measures)
   }
 
   worst_falls(low, high, 0, false)
@@ -97,14 +97,22 @@ proof fn rounding_falls(lowered: [Charge], charges: [Charge]) {
   }
 }
 
-proof fn size_falls(low: Measure, high: Measure, lowered: [Measure], measures: [Measure]) {
+proof fn size_falls(
+  low: Measure,
+  high: Measure,
+  block_size: BlockSize,
+  lowered: [Measure],
+  measures: [Measure],
+) {
   require are_tighter(lowered, measures), low.name == high.name
   require high.limit is some(before) and low.limit is some(after) and after <= before
   require rates.is_enclosed(high, measures)
-  claim 0 <= rates.worst_size(low, lowered) <= rates.worst_size(high, measures)
+  claim 0
+    <= rates.worst_size(low, block_size, lowered)
+    <= rates.worst_size(high, block_size, measures)
 
   if measures.size > 0 {
-    size_falls(low, high, lowered[..measures.size - 1], measures[..measures.size - 1])
+    size_falls(low, high, block_size, lowered[..measures.size - 1], measures[..measures.size - 1])
   }
 }
 
