@@ -23,68 +23,94 @@ data Mixed {
   id: u64,
 } where grid.size <= 2
 
-fn mixed_type() -> CommandType<Mixed> {
+// One for each of Mixed's rates by the byte, in their order.
+type BlockSizes = [Block; 8]
+type Block = Int where 1 <= it <= 6
+
+const no_blocks: BlockSizes = [1; 8]
+
+fn mixed_type(blocks: BlockSizes = no_blocks) -> CommandType<Mixed> {
   register<Mixed>(1000us, [
     per_item("operations", 2us),
-    per_byte("operations[].put.0", 3us),
-    per_byte("operations[].put.1", 5us),
+    per_byte("operations[].put.0", 3us, block_size: blocks[0]),
+    per_byte("operations[].put.1", 5us, block_size: blocks[1]),
     per_item("operations[].scan.rows", 7us),
     per_item("grid", 11us),
     free("grid[]"),
-    per_byte("grid[][]", 13us),
+    per_byte("grid[][]", 13us, block_size: blocks[2]),
     per_item("labels", 17us),
-    per_byte("labels[].key", 19us),
-    per_byte("labels[].value", 23us),
+    per_byte("labels[].key", 19us, block_size: blocks[3]),
+    per_byte("labels[].value", 23us, block_size: blocks[4]),
     per_item("tags", 29us),
-    per_byte("tags[]", 31us),
-    per_byte("end", 37us),
+    per_byte("tags[]", 31us, block_size: blocks[5]),
+    per_byte("end", 37us, block_size: blocks[6]),
     per_item("span.0", 41us),
-    per_byte("span.1", 43us),
+    per_byte("span.1", 43us, block_size: blocks[7]),
     free("id"),
   ])
 }
 
+// Takes one block after another until the word fits.
+fn written(word: Word, block: Block) -> Int {
+  var bytes = 0
+  while bytes < word.size { bytes += block }
+  bytes
+}
+
 // The same rates, applied by hand to each field in turn.
-fn plain_shares(command: Mixed) -> List<(Text, Int)> {
+fn plain_shares(command: Mixed, blocks: BlockSizes) -> List<(Text, Int)> {
   var operations = 0, grid = 0, labels = 0, tags = 0
   for operation in command.operations {
     operations += 2 + match operation {
-      :put(key, value) => 3 * key.size + 5 * value.size
+      :put(key, value) => 3 * written(key, blocks[0]) + 5 * written(value, blocks[1])
       :scan(rows) => 7 * max(rows, 0)
       :flush => 0
     }
   }
 
-  for row in command.grid { grid += 11 + 13 * (row[0].size + row[1].size) }
-  for key, value in command.labels { labels += 17 + 19 * key.size + 23 * value.size }
-  for tag in command.tags { tags += 29 + 31 * tag.size }
+  for row in command.grid {
+    grid += 11 + 13 * (written(row[0], blocks[2]) + written(row[1], blocks[2]))
+  }
+
+  for key, value in command.labels {
+    labels += 17 + 19 * written(key, blocks[3]) + 23 * written(value, blocks[4])
+  }
+
+  for tag in command.tags { tags += 29 + 31 * written(tag, blocks[5]) }
   [
     ("operations", operations),
     ("grid", grid),
     ("labels", labels),
     ("tags", tags),
-    ("end", 37 * (command.end?.size else 0)),
-    ("span", 41 * Int(command.span.0) + 43 * command.span.1.size),
+    ("end", 37 * written(command.end else "", blocks[6])),
+    ("span", 41 * Int(command.span.0) + 43 * written(command.span.1.value, blocks[7])),
   ]
 }
 
-fn plain_micros(command: Mixed) -> Int { 1000 + plain_shares(command).sum(share => share.1) }
-
-test "no value of a type costs more than its projection" (command: Mixed) {
-  command_type = mixed_type()
-  expect command_type.cost_of(command) == plain_micros(command) * 1us
-  expect plain_micros(command) <= command_type.projection.cost.micros()
+fn plain_micros(command: Mixed, blocks: BlockSizes) -> Int {
+  1000 + plain_shares(command, blocks).sum(share => share.1)
 }
 
-test "a command's own projection is its cost, with the field that adds most" (command: Mixed) {
+test "no value of a type costs more than its projection" (command: Mixed, drawn: BlockSizes) {
+  blocks = each(no_blocks, drawn)
+  command_type = mixed_type(blocks)
+  expect command_type.cost_of(command) == plain_micros(command, blocks) * 1us
+  expect plain_micros(command, blocks) <= command_type.projection.cost.micros()
+}
+
+test "a command's own projection is its cost, with the field that adds most" (
+  command: Mixed,
+  drawn: BlockSizes,
+) {
+  blocks = each(no_blocks, drawn)
   var heaviest: Share? = none
-  for (field, micros) in plain_shares(command) {
+  for (field, micros) in plain_shares(command, blocks) {
     cost = admission.Time(micros * 1us)
     if cost > (heaviest?.cost else 0s) { heaviest = Share { field, cost } }
   }
 
-  projection = mixed_type().projection_of(command)
-  expect projection.cost == plain_micros(command) * 1us and projection.heaviest == heaviest
+  projection = mixed_type(blocks).projection_of(command)
+  expect projection.cost == plain_micros(command, blocks) * 1us and projection.heaviest == heaviest
 }
 
 test "a projection counts the dearest case of a variant, and nothing more" {

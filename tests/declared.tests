@@ -102,14 +102,23 @@ data Tight { note: Long where it.size <= 7, touches: List<Touch<Short>> where it
 
 type Micros = Int where 0 <= it <= 20
 type Divisor = Int where 1 <= it <= 9
+type Block = Int where 1 <= it <= 10
 
-test "the projection is that of a type with those limits" (prices: [(Micros, Divisor); 4]) {
+test "the projection is that of a type with those limits" (
+  prices: [(Micros, Divisor); 4],
+  drawn: [Block; 4],
+) {
+  blocks: [Block; 4] = each([1; 4], drawn)
   names: List<Text> = ["note", "touches", "touches[].read.0", "touches[].rename.0"]
   var rates: List<admission.Rate> = [free("touches[].rename.1")]
   for at, price in prices {
     time = admission.Time(price.0 * 1us)
     rates.push(
-      if at == 1 { per_item(names[at], time, price.1) } else { per_byte(names[at], time, price.1) }
+      if at == 1 {
+        per_item(names[at], time, price.1)
+      } else {
+        per_byte(names[at], time, price.1, blocks[at])
+      }
     )
   }
 

@@ -1,5 +1,5 @@
-// Draws the prices of a type with variants in and around collections, and compares its projection
-// with the cost of every command that has all of its sizes at their limits.
+// Draws the prices and block sizes of a type with variants in and around collections, and compares
+// its projection with the cost of every command that has all of its sizes at their limits.
 
 import admission { CommandType, Declared, Rate, Share, free, per_byte, register }
 
@@ -24,7 +24,11 @@ fn item_sizes(name: Str) -> List<Text> {
   side_sizes("{name}.pair.0") + ["{name}.pair.1", "{name}.single.0"]
 }
 
-data DrawnPrice { micros: Int where 0 <= it <= 12, divided_by: Int where 1 <= it <= 30 }
+data DrawnPrice {
+  micros: Int where 0 <= it <= 12,
+  divided_by: Int where 1 <= it <= 30,
+  block_size: Int where 1 <= it <= 9,
+}
 
 fn text_sizes() -> List<Text> {
   item_sizes("body.many.0[]")
@@ -36,11 +40,14 @@ fn text_sizes() -> List<Text> {
 
 const counts: List<Text> = ["body.many.0", "body.grid.0", "body.grid.0[].cells.0"]
 
-fn request_type(prices: [DrawnPrice; 17]) -> CommandType<Request> {
+fn request_type(prices: [DrawnPrice; 17], has_blocks: Bool) -> CommandType<Request> {
   names = text_sizes()
   var rates: List<Rate> = counts.map(name => free(name))
   for at, price in prices {
-    rates.push(per_byte(names[at], admission.Time(price.micros * 1us), price.divided_by))
+    block_size = if has_blocks { price.block_size } else { 1 }
+    rates.push(
+      per_byte(names[at], admission.Time(price.micros * 1us), price.divided_by, block_size)
+    )
   }
 
   register<Request>(0s, rates)
@@ -88,7 +95,7 @@ fn cost(command_type: CommandType<Request>, body: Body?, side: Side?) -> Duratio
 }
 
 test "a projection covers every mix, and is the dearest case's cost" (prices: [DrawnPrice; 17]) {
-  requests = request_type(prices)
+  requests = request_type(prices, has_blocks: each(false, true))
   side_share = max(cost(requests, none, full_sides[0]), cost(requests, none, full_sides[1]))
   body_share = requests.projection.cost - side_share
   var ceiling = 0s
@@ -107,12 +114,12 @@ test "a projection covers every mix, and is the dearest case's cost" (prices: [D
 }
 
 test "no command costs more than its projection" (prices: [DrawnPrice; 17], request: Request) {
-  requests = request_type(prices)
+  requests = request_type(prices, has_blocks: each(false, true))
   expect cost(requests, request.body, request.side) <= requests.projection.cost
 }
 
 test "any mix's own projection is its cost" (prices: [DrawnPrice; 17], request: Request) {
-  requests = request_type(prices)
+  requests = request_type(prices, has_blocks: each(false, true))
   expect requests.projection_of(request).cost == cost(requests, request.body, request.side)
 }
 
@@ -165,7 +172,7 @@ test "a projection from sizes that a command keeps to is between its cost and it
   request: Request,
   is_left_out: [Bool; 20],
 ) {
-  requests = request_type(prices)
+  requests = request_type(prices, has_blocks: each(false, true))
   every_size = tightest(request)
   var some_sizes = List<Declared>()
   for at, entry in every_size {
