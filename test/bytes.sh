@@ -1,5 +1,6 @@
 #!/usr/bin/env bash
-# A command's own projection takes no longer for payloads with more bytes, however they're held.
+# A command's own projection takes no longer for payloads with more bytes, however they're held,
+# and whether or not they're charged for in blocks.
 #
 # Reading or copying one large payload would take hundreds of times as long as a whole projection,
 # so a wide margin still catches that, and leaves room for a busy machine.
@@ -9,7 +10,7 @@ set -euo pipefail
 mkdir -p tmp/bytes
 trap 'rm -r tmp/bytes' EXIT
 cat > tmp/bytes/main.stet <<'END'
-import admission { Cap, free, per_byte }
+import admission { BlockSize, Cap, free, per_byte }
 
 const large = 16 << 20
 
@@ -28,7 +29,7 @@ data Command {
 }
 
 // Returns the fastest of several rounds of projecting a command whose payloads all have this size.
-fn time_for(size: Size) -> Duration {
+fn time_for(size: Size, block_size: BlockSize) -> Duration {
   charged: List<Text> = [
     "plain", "text", "capped", "wrapped.1", "op.put.0", "chunks[]", "labels[].key",
     "labels[].value", "tags[]",
@@ -36,7 +37,8 @@ fn time_for(size: Size) -> Duration {
 
   command_type = admission.register_with_assumed_caps<Command>(
     0s,
-    charged.map(field => per_byte(field, 1us)) + [free("chunks"), free("labels"), free("tags")],
+    charged.map(field => per_byte(field, 1us, 1, block_size))
+      + [free("chunks"), free("labels"), free("tags")],
     ["capped", "chunks[]", "labels[].key"].map(field => Cap { field, limit: large }),
   )
 
@@ -52,11 +54,12 @@ fn time_for(size: Size) -> Duration {
     tags: Set.of([blob]),
   }
 
+  cost = 9 * max(size, block_size) * 1us
   var fastest = 1h
   for _ in 0..10 {
     start = Clock.monotonic()
     for _ in 0..100 {
-      if command_type.projection_of(command).cost != 9 * size * 1us { panic("the cost is wrong") }
+      if command_type.projection_of(command).cost != cost { panic("the cost is wrong") }
     }
 
     fastest = min(fastest, Clock.monotonic() - start)
@@ -66,10 +69,16 @@ fn time_for(size: Size) -> Duration {
 }
 
 fn main() -> u8 {
-  short = time_for(1)
-  long = time_for(large)
-  Console.print("100 projections took {short} with 1 byte in each payload, and {long} with 16 MiB")
-  if long <= short * 10 { 0 } else { 1 }
+  block_sizes: List<BlockSize> = [1, 512]
+  for block_size in block_sizes {
+    short = time_for(1, block_size)
+    long = time_for(large, block_size)
+    Console.print("In blocks of {block_size}:")
+    Console.print("100 projections took {short} with 1 byte in each payload, and {long} with 16 MiB")
+    if long > short * 10 { return 1 }
+  }
+
+  0
 }
 END
 

@@ -86,6 +86,12 @@ refused private-field 'put.fixed = 0s'
 refused unmet-trait '_ = register<Once>(0s, [per_byte("payload", 1us)])' \
   'unique type Once { pub payload: List<u8> where it.size <= 1000 }'
 
+# A block is at least a byte, and a rate by the item has none.
+check_with '_ = per_byte("payload", 1us, block_size: 1)' || { cat log; exit 1; }
+refused literal-range '_ = per_byte("payload", 1us, block_size: 0)'
+refused literal-range '_ = per_byte("payload", 1us, block_size: -1)'
+refused unknown-member '_ = admission.per_item("payload", 1us, block_size: 4096)'
+
 # A command has to be a record, or a rejection would have no field to name.
 refused refused '_ = register<Text>(0s, [])'
 

@@ -13,6 +13,8 @@ sizes=(
   'Text where it.size <= 5|"abcde"|5|per_byte("%", 1us)'
   'List<u8> where it.size <= 3|[1, 2, 3]|3|per_byte("%", 1us)'
   'Int where it <= 11|11|11|per_item("%", 1us)'
+  'Text where it.size <= 5|"abcde"|8|per_byte("%", 1us, block_size: 4)'
+  'Int where it <= 11|11|14|per_byte("%", 1us, block_size: 7)'
   'i8|127|127|per_item("%", 1us)'
   'Set<Word> where it.size <= 2|Set.of(words())|22|per_item("%", 7us), per_byte("%[]", 1us)'
   'Map<Word, Bool> where it.size <= 2|Map.of(words(), word => (word, true))|8|free("%"),
