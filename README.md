@@ -114,6 +114,36 @@ What's inside a field needs limits and rates too, by names such as `range.start`
 
 A variant is projected as its dearest case, at any depth, though every case needs its limits and rates. In a collection, each item counts as the dearest case. A mix of cases can round up more than one case does, so there the projection may be higher by up to 1us for each rate in the variant.
 
+## Whole blocks
+A disk writes whole blocks, so 100 bytes can take as long as 4 KiB. To charge for that, give a rate by the byte a `block_size`:
+```stet
+import storage/admission { per_byte, per_item, register }
+
+const mib = 1 << 20
+
+type Payload = List<u8> where it.size <= 4 * mib
+
+data PutMany { payloads: List<Payload> where it.size <= 500 }
+
+fn main() {
+  put_many = register<PutMany>(200us, [
+    per_item("payloads", 10us),
+    per_byte("payloads[]", 2ms, divided_by: mib, block_size: 4096),
+  ])
+
+  batch = PutMany { payloads: List.filled(500, Payload(List.filled(100, u8(0)))) }
+  Console.print("500 values of 100 bytes take {put_many.projection_of(batch).cost}")
+}
+```
+```
+500 values of 100 bytes take 9.107ms
+```
+A text, a collection of `u8` or an integer is rounded up to whole blocks, and charged for those bytes. An empty one still costs nothing, as does a negative integer. Inside a collection, each item is rounded up by itself, and then they're added up and priced together. `heaviest` goes by the rounded sizes.
+
+Limits, caps and declared sizes are still written and checked in real bytes, and errors give them as you wrote them. A projection counts the blocks that they allow, so a limit of 100 bytes is projected as one whole block for each item.
+
+Each rate has its own block size, which is 1 if you leave it out, and a rate by the item has none. A `BlockSize` is an Int that's at least 1. For one that's read from a setting, use `BlockSize.of`.
+
 ## Writing an integer's limit
 An integer's limit is read from a condition that only compares that integer with constants that are written out, such as `1 <= it <= 4 * mib`. Put any other test after a comma, and not after `and`. A field's own `where` takes just one condition, so a read of whole blocks needs a type:
 ```stet
@@ -168,31 +198,34 @@ Of the gate, for Int ids:
 
 Of registering, **starting from the sizes, names, cases and limits that were found in it:**
 - `register` succeeds exactly when no limit is missing or in doubt, no rate is missing, unknown, repeated or in the wrong unit, and the worst case can be counted.
-- The projection is the fixed cost plus each rate at its size's worst case, rounded up. That's the size's own limit, times that of every collection that its name puts it in. No rate is dropped, and no size is free unless a rate says so.
-- In that sum, a variant whose sizes were found in order counts as its dearest case. The only extra is 1us for each rate that can round, in a collection's variant that has more than one charged case.
+- The projection is the fixed cost plus each rate at its size's worst case, rounded up. That's the size's own limit, rounded up to the fewest of its rate's blocks that hold it, times the limit of every collection that its name puts it in. No rate is dropped, and no size is free unless a rate says so.
+- In that sum, a variant whose sizes were found in order counts as its dearest case. The only extra is 1us for each rate that isn't a whole number of microseconds a byte or item, in a collection's variant that has more than one charged case.
 - `cost_of` is at most the projection if none of a command's charged sizes comes to more than its worst case, and each variant is in one case. In a collection it may be any mix of cases, if each case's sizes are within its items' part of their worst case.
 - `heaviest` is a field that contributes at least as much as any other, and the first of those that tie. It's none only if no field costs anything.
 - The check that `register` runs refuses a type as `:unbounded` exactly when a text, a collection or a charged integer was found with no limit, leaving aside a charged integer that's in doubt. Failing that, it refuses the type as `:unreadable` or `:may_be_claimed` exactly when there's such an integer. Each of the three names a size that has that problem.
 - Caps are accepted exactly when each names a different size that has no limit. Each fills that limit and changes no other, and `register_with_assumed_caps` then decides and projects as `register` does.
 
-Of projections for one command, **starting from the same, and from the sizes that were found in the command:**
+Of projections for one command, **starting from the same, and from the sizes that were found in the command, in whole blocks:**
 - `projection_of` succeeds exactly when no capped size is over its cap. The check that it runs names a size that is, and that size's cap.
 - Its cost is the fixed cost plus each rate at the command's size, rounded up. Its `heaviest` is the first of the fields that add most to that, and is none only if no field costs anything.
 - Declared sizes are accepted exactly when each names a different size, and is within any limit or cap that it has. A refusal names an entry that has that fault.
 - Their projection is worked out as `register`'s is, with each declared size as its limit, and the other limits as they were. It's never above the type's, whatever is declared.
 - A command's own projection is at most its type's if its sizes meet the conditions on `cost_of` above. It's at most one from declared sizes if they meet the same conditions at those sizes.
 
+Of blocks:
+- Rounding one size gives the fewest whole blocks that hold it, unless those are over 2^56 bytes. A size that's already whole blocks is left as it is, and so is any size if the block size is 1.
+
 The proofs of registering and of projections are about calls that return, so they don't rule out a panic.
 
 ## What's only tested
-Finding a type's sizes, names, cases and limits, which integers are in doubt, and a command's own sizes and the largest in any one item, is only tested. Nor is it proved that a real command's sizes meet the conditions on `cost_of` above, for its type or for declared sizes that it keeps to. So "no command costs more than its projection" rests on that, as well as on the proofs. Also only tested are the exact amount that `cost_of` returns, which other refusal a bad type or cap gets, which fault is named if there are several, the wording of messages, and the gate with other ids or with several tasks.
-- Generated commands are compared with costs worked out by hand, with their own and their type's projections, and with ones from declared sizes that they keep to. The gate is compared with a plain list.
+Finding a type's sizes, names, cases and limits, which integers are in doubt, and a command's own sizes and the largest in any one item, is only tested. So is rounding each of a command's items by itself, with its own rate's block size. Nor is it proved that a real command's sizes meet the conditions on `cost_of` above, for its type or for declared sizes that it keeps to. So "no command costs more than its projection" rests on that, as well as on the proofs. Also only tested are the exact amount that `cost_of` returns, which other refusal a bad type or cap gets, which fault is named if there are several, the wording of messages, and the gate with other ids or with several tasks.
+- Generated commands are compared with costs worked out by hand, with their own and their type's projections, and with ones from declared sizes that they keep to, both with generated block sizes and with none. The gate is compared with a plain list.
 - With generated prices, a projection from declared sizes is compared with that of a type that has those limits.
 - With generated prices, every mix of full cases in a type with nested variants is compared with its projection, which also has to be within the allowance of its dearest case.
 - test/shapes.sh nests each kind of size in many ways, and checks that each type's largest command costs exactly its own projection and its type's, and that each of its rates is needed.
-- test/bytes.sh times a command's own projection with payloads of 1 byte and of 16 MiB.
+- test/bytes.sh times a command's own projection with payloads of 1 byte and of 16 MiB, with and without blocks.
 - test/limits.sh writes an integer's limit in many ways and places, some behind a method that has a field's name and some on each side of its width, and checks that each is counted or refused as this page says.
 - test/readme.sh runs this page's examples in a project that adds the package, and checks that each ban stops the build for its own call, and not for the other.
-- test/misuse.sh checks that the compiler refuses an importer's attempts to make up a projection, or to change a gate's total or bound, and that a `unique` record whose fields are all `pub` doesn't build.
+- test/misuse.sh checks that the compiler refuses an importer's attempts to make up a projection, to change a gate's total or bound, or to write a block size below 1, and that a `unique` record whose fields are all `pub` doesn't build.
 
 Nothing here can check that your rates are right, or that the projection that you give `admit` or `lower` is the queued command's.

@@ -27,7 +27,7 @@ expect_output() {
   diff -u - printed <<< "$1"
 }
 
-[[ -z $(block 9) ]] || fail "README.md has an example that this script doesn't run"
+[[ -z $(block 11) ]] || fail "README.md has an example that this script doesn't run"
 
 block 1 > src/main.stet
 expect_output "$(block 2)"
@@ -35,13 +35,16 @@ expect_output "$(block 2)"
 block 3 > src/main.stet
 expect_output "$(block 4)"
 
+block 5 > src/main.stet
+expect_output "$(block 6)"
+
 # The other two are fragments, so they're given the first one's import and constant.
 preamble=$(block 1 | grep -E '^(import|const) ')
 
 cat > src/main.stet <<END
 $preamble
 
-$(block 5)
+$(block 7)
 
 fn main() {
   read_type = register<Read>(0s, [free("offset"), per_byte("length", 2ms, divided_by: mib)])
@@ -57,7 +60,7 @@ $preamble
 data Append { payload: List<u8> }
 
 fn main() {
-$(block 6 | sed 's/^/  /')
+$(block 8 | sed 's/^/  /')
   var gate = Gate<Int>.new(10ms)
   _ = gate.admit(1, append.projection)
   gate.lower(1, append.projection_of(Append { payload: [1] }))
@@ -84,8 +87,8 @@ expect_ban() {
 
 # Any function can be banned by name, but this only catches one that's marked by `weakens`.
 no_opt_outs=$'limits src/main.stet\n  nobody may use other opt-outs'
-no_caps=$(block 7)
-no_declared_sizes=$(block 8)
+no_caps=$(block 9)
+no_declared_sizes=$(block 10)
 
 # This program assumes a cap, projects from a command and lowers it, but declares nothing.
 expect_ban "$no_opt_outs" register_with_assumed_caps
