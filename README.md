@@ -189,36 +189,43 @@ limits src/main.stet
 ```
 
 ## What's proved
-Of the gate, for Int ids:
+**The gate,** with Int ids:
 - A command with an unused id is admitted exactly when the queued total plus its projected cost is within the bound. A rejection changes nothing.
 - A `Late` has the gate's bound, the time that the command would have finished, and its projection's `command`, `cost` and `heaviest`.
 - The queued total is always the sum of what the outstanding commands count for. Finishing a command takes that off, once, and leaves the others alone.
 - Lowering succeeds exactly when the id is outstanding and the new projection costs no more. The total then falls by the difference, and the other commands are left alone. Otherwise it fails with both amounts, or as not outstanding, and changes nothing.
 - What an outstanding command counts for never rises. `admit`, `lower` and `finish` never panic.
 
-Of registering, **starting from the sizes, names, cases and limits that were found in it:**
-- `register` succeeds exactly when no limit is missing or in doubt, no rate is missing, unknown, repeated or in the wrong unit, and the worst case can be counted.
-- The projection is the fixed cost plus each rate at its size's worst case, rounded up. That's the size's own limit, rounded up to the fewest of its rate's blocks that hold it, times the limit of every collection that its name puts it in. No rate is dropped, and no size is free unless a rate says so.
-- In that sum, a variant whose sizes were found in order counts as its dearest case. The only extra is 1us for each rate that isn't a whole number of microseconds a byte or item, in a collection's variant that has more than one charged case.
-- `cost_of` is at most the projection if none of a command's charged sizes comes to more than its worst case, and each variant is in one case. In a collection it may be any mix of cases, if each case's sizes are within its items' part of their worst case.
-- `heaviest` is a field that contributes at least as much as any other, and the first of those that tie. It's none only if no field costs anything.
-- The check that `register` runs refuses a type as `:unbounded` exactly when a text, a collection or a charged integer was found with no limit, leaving aside a charged integer that's in doubt. Failing that, it refuses the type as `:unreadable` or `:may_be_claimed` exactly when there's such an integer. Each of the three names a size that has that problem.
-- Caps are accepted exactly when each names a different size that has no limit. Each fills that limit and changes no other, and `register_with_assumed_caps` then decides and projects as `register` does.
+The rest is about the checks and the sums. **It starts from what the package has read from a type or measured in a command, and that reading and measuring are only tested.** These proofs don't rule out a panic.
 
-Of projections for one command, **starting from the same, and from the sizes that were found in the command, in whole blocks:**
-- `projection_of` succeeds exactly when no capped size is over its cap. The check that it runs names a size that is, and that size's cap.
-- Its cost is the fixed cost plus each rate at the command's size, rounded up. Its `heaviest` is the first of the fields that add most to that, and is none only if no field costs anything.
+**Registering a type:**
+- `register` succeeds exactly when every size that needs a limit has one that can be read, every size has one rate in the right unit, no rate has an unknown name, and the worst case isn't too large to count.
+- The projection is the fixed cost plus each rate's price for its size's worst case, rounded up to a microsecond. That worst case is the size's limit in whole blocks, times the limit of each collection that it's in. No size is free unless a rate says so.
+- A variant counts as its dearest case. If a collection's items can mix cases that are charged for, that adds at most 1us for each rate in the variant.
+- `heaviest` is the field that adds most, or the first of those that tie. It's none only if no field costs anything.
+- Caps are accepted exactly when each names a different size that has no limit. The type is then checked and projected as if the caps were its limits.
+
+**Projecting one command:**
+- `projection_of` succeeds exactly when no size is over its cap. Its cost is the fixed cost plus each rate's price for the command's size, rounded up to a microsecond. Its `heaviest` follows the rule above.
 - Declared sizes are accepted exactly when each names a different size, and is within any limit or cap that it has. A refusal names an entry that has that fault.
-- Their projection is worked out as `register`'s is, with each declared size as its limit, and the other limits as they were. It's never above the type's, whatever is declared.
-- A command's own projection is at most its type's if its sizes meet the conditions on `cost_of` above. It's at most one from declared sizes if they meet the same conditions at those sizes.
-
-Of blocks:
-- Rounding one size gives the fewest whole blocks that hold it, unless those are over 2^56 bytes. A size that's already whole blocks is left as it is, and so is any size if the block size is 1.
-
-The proofs of registering and of projections are about calls that return, so they don't rule out a panic.
+- A projection from declared sizes is the one that the type would have with those as its limits. It's never above the type's.
+- If a command's sizes keep to their worst cases, and each variant is in one case, then neither `cost_of` nor its own projection is above its type's. A collection may mix cases, if each case keeps to its own items' share of the worst case. The same goes for a command that keeps to declared sizes, and their projection.
+- Rounding a size gives the fewest whole blocks that hold it. So it changes nothing if the size is already whole blocks, or the block size is 1.
 
 ## What's only tested
-Finding a type's sizes, names, cases and limits, which integers are in doubt, and a command's own sizes and the largest in any one item, is only tested. So is rounding each of a command's items by itself, with its own rate's block size. Nor is it proved that a real command's sizes meet the conditions on `cost_of` above, for its type or for declared sizes that it keeps to. So "no command costs more than its projection" rests on that, as well as on the proofs. Also only tested are the exact amount that `cost_of` returns, which other refusal a bad type or cap gets, which fault is named if there are several, the wording of messages, and the gate with other ids or with several tasks.
+**"No command costs more than its projection" is proved only in part.** It also needs these steps, which are only tested:
+- Reading a type: its sizes in order, their names and limits, which case of a variant each is in, and whether an integer may have a limit that can't be read.
+- Measuring a command: rounding each item by itself to its rate's blocks and adding them up, and finding the largest item, in real bytes, to check against a cap.
+- That a real command's sizes do keep to the worst cases, for its type or for sizes that were truly declared.
+
+These are only tested too:
+- That `per_byte`, `per_item` and `free` make the rate that you wrote, with its block size.
+- The exact amount that `cost_of` returns.
+- Which problem a `Refusal` or an `OverCap` reports. The checks behind them are proved to name a size that really has no limit, may have one that can't be read, or is over its cap.
+- Which fault is named if there are several, and the wording of messages.
+- The gate with other ids, or with several tasks.
+
+The tests include these:
 - Generated commands are compared with costs worked out by hand, with their own and their type's projections, and with ones from declared sizes that they keep to, both with generated block sizes and with none. The gate is compared with a plain list.
 - With generated prices, a projection from declared sizes is compared with that of a type that has those limits.
 - With generated prices, every mix of full cases in a type with nested variants is compared with its projection, which also has to be within the allowance of its dearest case.
