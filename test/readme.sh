@@ -27,6 +27,11 @@ expect_output() {
   diff -u - printed <<< "$1"
 }
 
+# Takes a block's number, and the file in demo/ that has the same program, with tests beside it.
+expect_demo() {
+  block "$1" | sed 's|^import storage/admission|import admission|' | diff -u - "$package/demo/$2"
+}
+
 [[ -z $(block 11) ]] || fail "README.md has an example that this script doesn't run"
 
 block 1 > src/main.stet
@@ -34,6 +39,7 @@ expect_output "$(block 2)"
 
 block 3 > src/main.stet
 expect_output "$(block 4)"
+expect_demo 3 header.stet
 
 block 5 > src/main.stet
 expect_output "$(block 6)"
