@@ -71,3 +71,64 @@ test "the service carries on after a body whose header was over the limit" {
   expect printed("#2") == ["#2 refused: payload is declared over its limit of 4194304"]
   expect printed("#3") == ["#3 admitted, and done within 6.4ms"]
 }
+
+// The rest compares the example with a plain list of requests, whatever clients send and whenever.
+
+type Few = Int where 0 <= it <= 2
+type Declarable = Int where 0 <= it <= 5
+type Sendable = Int where 0 <= it <= 4
+
+// Sizes are in MiB, and `back` counts from the latest request.
+type Sent = header(id: Few, Declarable) | body(back: Few, Sendable) | end(back: Few)
+
+// One that's refused, dropped or ended has no share.
+data Request { id: Int, share: Duration?, has_body: Bool = false }
+
+fn total(requests: [Request]) -> Duration { requests.sum(request => request.share else 0s) }
+
+fn cost(mebibytes: Int) -> Duration { 200us + mebibytes * 2ms }
+
+test "the total is that of the admitted requests that haven't ended, and only they run" (
+  traffic: List<Sent>,
+) {
+  var requests = List<Request>(), steps = List<Step>()
+  var expected = List<Duration>(), ready = List<Text>()
+  for sent in traffic {
+    match sent {
+      :header(id, size) => {
+        is_in_use = requests.any(other => other.id == id and other.share is not none)
+        fits = size <= 4 and total(requests) + cost(size) <= 10ms
+        requests.push(Request { id, share: if fits and not is_in_use { cost(size) } else { none } })
+        steps.push(:header(id, size * mib))
+      }
+      :body(back, size) => {
+        at = Size.of(requests.size - 1 - back) else continue
+        request = requests[at]
+        if request.share is some(share) and not request.has_body {
+          fits = cost(size) <= share
+          requests[at] = Request {
+            id: request.id,
+            share: if fits { cost(size) } else { none },
+            has_body: true,
+          }
+
+          if fits {
+            ready.push("#{request.id} is ready to run, with {total(requests)} queued")
+          }
+        }
+
+        steps.push(:body(at, size * mib))
+      }
+      :end(back) => {
+        at = Size.of(requests.size - 1 - back) else continue
+        requests[at].share = none
+        steps.push(:end(at))
+      }
+    }
+
+    expected.push(total(requests))
+  }
+
+  expect totals(steps) == expected
+  expect printed("ready to run") == ready
+}
