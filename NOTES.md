@@ -15,6 +15,7 @@ None.
 9. Once a command is admitted, what it counts for never rises.
 10. A command is charged for every block that it uses, and for no more.
 11. A rate with no block size, or one of 1, charges for exactly the bytes that there are.
+12. A service that follows README.md counts each admitted command until it ends, and no longer. A command that was refused never runs, lowers or finishes anything.
 
 ## Other rules
 - Every text and collection needs a limit, at any depth and even if it's free. A free number needs none.

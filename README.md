@@ -36,7 +36,7 @@ demo/main.stet has more kinds of command. Build it with `stet build demo/main.st
 | `Gate<Id>.new(bound)` | Makes an empty gate, for ids of your own. `gate.queued` is its total. |
 | `gate.admit(id, put.projection)` | Returns how long from now the command is projected to finish. It fails with `:late`, whose `heaviest` is the field that contributed most, or with `:id_in_use`. |
 | `gate.lower(id, projection)` | Counts an outstanding command by a projection that costs no more, and takes the difference off the total at once. It fails with `CostsMore`, which has both amounts, even if there's room, or with `NotOutstanding`. Neither changes anything. |
-| `gate.finish(id)` | Takes the command off the total. Call it however the command ended, or its share stays there. |
+| `gate.finish(id)` | Takes the command off the total. Call it once for each command that was admitted, however it ended, or its share stays there. Never call it for one that was refused, whose id may be another's. |
 | `gate.projected_cost(id)` | Says what an outstanding command adds to the total. |
 
 Rates and bounds are of type `Time`, a Duration that isn't negative. For one that's read from a setting, use `Time.of`.
@@ -52,52 +52,80 @@ const mib = 1 << 20
 
 data Put { key: Text where it.size <= 256, payload: List<u8> where it.size <= 4 * mib }
 
-fn on_header(edit gate: Gate<Int>, put: CommandType<Put>, id: Int, size: Size) {
+// Only a header that was admitted gets one of these, and it has to be finished exactly once.
+unique type Admitted { id: Int } must finish
+
+type Ready { admitted: Admitted, command: Put }
+
+fn on_header(edit gate: Gate<Int>, put: CommandType<Put>, id: Int, size: Size) -> Admitted? {
   completion = {
     gate.admit(id, put.projection_from_declared_sizes([Declared { field: "payload", size }]))
   } catch problem {
     Console.print("#{id} refused: {problem}")
-    return
+    return none
   }
 
   Console.print("#{id} admitted, and done within {completion}")
+  Admitted { id }
 }
 
-fn on_body(edit gate: Gate<Int>, put: CommandType<Put>, id: Int, command: Put) {
-  gate.lower(id, put.projection_of(command)) catch problem {
+// `header` is what `on_header` returned for this same request.
+fn on_body(
+  edit gate: Gate<Int>,
+  put: CommandType<Put>,
+  take header: Admitted?,
+  take command: Put,
+) -> Ready? {
+  admitted = take header else return none
+  gate.lower(admitted.id, put.projection_of(command)) catch problem {
     // It mustn't run, so give back its share.
-    Console.print("#{id} dropped: {problem}")
-    gate.finish(id)
-    return
+    Console.print("#{admitted.id} dropped: {problem}")
+    finish(edit gate, admitted)
+    return none
   }
 
-  Console.print("#{id} is ready to run, with {gate.queued} queued")
+  Console.print("#{admitted.id} is ready to run, with {gate.queued} queued")
+  Ready { admitted, command }
+}
+
+// Call this once a command has run or failed, or if its body never comes.
+fn finish(edit gate: Gate<Int>, take admitted: Admitted) {
+  Admitted { id } = take admitted
+  gate.finish(id) catch _ { panic("an admitted command is outstanding") }
 }
 
 fn main() {
   put = register<Put>(200us, [free("key"), per_byte("payload", 2ms, divided_by: mib)])
-  var gate = Gate<Int>.new(10ms)
+  var gate = Gate<Int>.new(10ms), queue = List<Ready>()
 
-  on_header(edit gate, put, 1, 4 * mib)
-  on_body(edit gate, put, 1, Put { key: "a", payload: List.filled(4096, u8(0)) })
+  // Each client sends its body, even if its header was refused.
+  requests = [(1, 4 * mib, 4096), (1, 100, 100), (2, 5 * mib, 10), (3, mib, 2 * mib)]
+  for (id, declared_size, real_size) in requests {
+    header = on_header(edit gate, put, id, declared_size)
+    command = Put { key: "a", payload: List.filled(real_size, u8(0)) }
+    if take on_body(edit gate, put, header, command) is some(ready) { queue.push(ready) }
+  }
 
-  on_header(edit gate, put, 2, 5 * mib)
+  for ready in take queue {
+    Console.print("#{ready.admitted.id} writes {ready.command.payload.size} bytes")
+    finish(edit gate, take ready.admitted)
+  }
 
-  on_header(edit gate, put, 3, mib)
-  on_body(edit gate, put, 3, Put { key: "c", payload: List.filled(2 * mib, u8(0)) })
-
-  gate.finish(1)
-  Console.print("#1 finished, with {gate.queued} queued")
+  Console.print("all finished, with {gate.queued} queued")
 }
 ```
 ```
 #1 admitted, and done within 8.2ms
 #1 is ready to run, with 0.208ms queued
+#1 refused: a command with that id is still outstanding
 #2 refused: payload is declared over its limit of 4194304
 #3 admitted, and done within 2.408ms
 #3 dropped: Put counts for 2.2ms, and can't be raised to 4.2ms
-#1 finished, with 0s queued
+#1 writes 4096 bytes
+all finished, with 0s queued
 ```
+**Keep what `on_header` returns with its own request, and never look it up by id.** A client whose header was refused may still send a body, and its id may be another command's. It has no `Admitted`, so it can't run, lower or finish anything.
+
 If you already have the command, just admit it with `put.projection_of(command)`. That takes longer for a collection with more items, but not for a payload with more bytes.
 
 ## Limits and rates
@@ -232,6 +260,7 @@ The tests include these:
 - test/shapes.sh nests each kind of size in many ways, and checks that each type's largest command costs exactly its own projection and its type's, and that each of its rates is needed.
 - test/bytes.sh times a command's own projection with payloads of 1 byte and of 16 MiB, with and without blocks.
 - test/limits.sh writes an integer's limit in many ways and places, some behind a method that has a field's name and some on each side of its width, and checks that each is counted or refused as this page says.
+- The header-to-finish example is compared with a plain list of requests, for generated headers, bodies and hang-ups whose ids clash.
 - test/readme.sh runs this page's examples in a project that adds the package, and checks that each ban stops the build for its own call, and not for the other.
 - test/misuse.sh checks that the compiler refuses an importer's attempts to make up a projection, to change a gate's total or bound, or to write a block size below 1, and that a `unique` record whose fields are all `pub` doesn't build.
 

@@ -142,8 +142,8 @@ pub fn Gate.lower(edit self, id: Id, projection: Projection) fails CostsMore | N
   @queued -= counted - projection.cost
 }
 
-// Takes a command's projected cost off the queued total. Call it however the command ended, even if
-// it failed or was canceled.
+// Takes a command's projected cost off the queued total. Call it once for each admitted command,
+// however it ended, and never for one that was refused, whose id may be another's.
 pub fn Gate.finish(edit self, id: Id) fails NotOutstanding {
   claim never panics
   claim if (old self).projected_cost(id) is some(cost) {

@@ -9,19 +9,35 @@ type Step = header(id: Int, size: Size) | body(request: Int, size: Size) | end(r
 // Takes the steps on a 10ms gate, and returns its total after each.
 fn totals(steps: [Step]) -> List<Duration> {
   put = register<Put>(200us, [free("key"), per_byte("payload", 2ms, divided_by: mib)])
-  var gate = Gate<Int>.new(10ms), ids = List<Int>(), found = List<Duration>()
+  var gate = Gate<Int>.new(10ms), found = List<Duration>()
+  var headers = List<Admitted?>(), queue = List<Ready?>()
   for step in steps {
     match step {
       :header(id, size) => {
-        ids.push(id)
-        on_header(edit gate, put, id, size)
+        headers.push(on_header(edit gate, put, id, size))
+        queue.push(none)
       }
-      :body(request, size) =>
-        on_body(edit gate, put, ids[request], Put { key: "a", payload: List.filled(size, u8(0)) })
-      :end(request) => gate.finish(ids[request])
+      :body(request, size) => {
+        command = Put { key: "a", payload: List.filled(size, u8(0)) }
+        if take on_body(edit gate, put, headers[request].take(), command) is some(ready) {
+          if take replace(edit queue[request], ready) is not none { panic("a request runs once") }
+        }
+      }
+      :end(request) => {
+        if take headers[request].take() is some(admitted) { finish(edit gate, admitted) }
+        if take queue[request].take() is some(ready) { finish(edit gate, take ready.admitted) }
+      }
     }
 
     found.push(gate.queued)
+  }
+
+  for header in take headers {
+    if take header is some(admitted) { finish(edit gate, admitted) }
+  }
+
+  for slot in take queue {
+    if take slot is some(ready) { finish(edit gate, take ready.admitted) }
   }
 
   found
