@@ -13,6 +13,7 @@ pub type Problem =
   | wrong_unit(Text)
   | needless_cap(Text)
   | too_large
+  | zero_rate(Text)
 
 pub data Refusal { command: Text, problem: Problem }
 
@@ -41,6 +42,9 @@ Refusal is Shown {
       :wrong_unit(name) => "the rate for {name} mixes up bytes and items"
       :needless_cap(name) => "{name} has a limit of its own, so it can't be given a cap"
       :too_large => "its worst case is too large to count"
+      :zero_rate(name) =>
+        "{name} has a rate of zero time. Mark it as free, or if you divided the time, give the"
+          + " divisor separately, as in `divided_by: 1 << 20`, since times are whole microseconds"
     }
 
     "{@command} can't be registered: {reason}"
