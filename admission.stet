@@ -66,6 +66,7 @@ pub type CommandType<Command> {
 }
   claim rates.are_limited(@sizes, @field_rates)
   claim projections.is_projection_of(@projection, @fixed, @sizes, @field_rates)
+  claim rates.is_free_only_if_marked(@projection.charges, @sizes, @field_rates)
 
 // Reads the limits on Command's fields, and works out its worst case: the fixed cost, plus each
 // rate at its field's limit in whole blocks, with a variant as its dearest case. Every text,

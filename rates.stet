@@ -2,7 +2,7 @@
 
 must only panic explicitly
 
-import ./costs { Charge, Price }
+import ./costs { Charge, Price, price_of }
 import ./measures { BlockSize, Doubt, Measure, in_blocks, whole_blocks }
 import ./refusals { Problem }
 
@@ -81,6 +81,16 @@ pub spec fn are_charges_for(charges: [Charge], measures: [Measure], rates: [Rate
   charged = measures.filter(measure => is_charged(measure, rates))
   charges.size == charged.size
     and every at, measure in charged { is_charge_for(charges[at], measure, measures, rates) }
+}
+
+// Each size is marked as free, or else even one byte or item of it costs something.
+pub spec fn is_free_only_if_marked(charges: [Charge], measures: [Measure], rates: [Rate]) -> Bool {
+  every measure in measures {
+    (any rate in rates { rate.field == measure.name and rate.basis is :free })
+      or any charge in charges {
+        charge.route == measure.route and price_of(charge.price, 1) > 0
+      }
+  }
 }
 
 spec fn is_in_unit(rate: Rate, measure: Measure) -> Bool {
