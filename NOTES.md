@@ -10,7 +10,7 @@ None.
 4. The queued total is always the sum of what the outstanding commands count for.
 5. A rejection names the field that contributed most, and leaves the queue as it was.
 6. If its author wrote a limit that compares a charged integer with a constant, in a `where` or a `claim`, the type is never silently projected from the integer's width instead.
-7. Nothing that has a size is free unless a rate says so.
+7. Nothing that has a size is free unless it's marked as `free`.
 8. A command never costs more than its own projection, or than one from declared sizes that it keeps to. Neither is ever above its type's.
 9. Once a command is admitted, what it counts for never rises.
 10. A command is charged for every block that it uses, and for no more.
@@ -43,6 +43,7 @@ None.
 - Each rate's part of a cost is rounded up to a whole microsecond, once, after its items' blocks are added up.
 - A collection's variant gets its extra 1us only for a rate that isn't a whole number of microseconds for each byte or item, whatever its block size, and only if more than one of its cases is charged for. It counts toward the field's share.
 - A command type is refused if a rate is missing, misspelled, repeated or in the wrong unit, or if its worst case is over 18,000 years or 2^56 bytes or items. There, bytes are counted in whole blocks.
+- A rate of zero time is refused, even for a size whose limit is 0, but only if the type has no other problem. Of several, the first in the type's order is named.
 - The field that contributed most is one of the command's own, and goes by what it adds to the projection, in whole blocks. The first one wins a tie. It's named even if the fixed cost or the waiting work is larger, unless no field costs anything.
 - An integer that's charged for and is negative counts as zero, so -1 can't stand for "no limit".
 - A cap can only be assumed where there's no limit. It's refused on a field that has one, even if that's only an integer's width.

@@ -29,7 +29,7 @@ demo/main.stet has more kinds of command. Build it with `stet build demo/main.st
 
 | Call | What it does |
 |-|-|
-| `register<Put>(fixed, rates)` | Works out a type's worst case, which is its `projection`. It fails with a `Refusal` if a field has no upper limit or no rate, or if it may have a limit that can't be read. |
+| `register<Put>(fixed, rates)` | Works out a type's worst case, which is its `projection`. It fails with a `Refusal` if a field has no upper limit, no rate or a rate of zero time, or if it may have a limit that can't be read. |
 | `put.projection_of(command)` | Gives one command's own projection, which is exactly what it costs. Its `heaviest` is the field that adds most to that command. It fails with `OverCap` if a size is over its assumed cap. |
 | `put.projection_from_declared_sizes(sizes)` | Gives the projection that the type would have with those sizes as its limits. It fails with a `BadDeclaration`. |
 | `put.cost_of(command)` | Says what one command costs by the same rates, so that you can compare them with real times. |
@@ -136,6 +136,8 @@ If you already have the command, just admit it with `put.projection_of(command)`
 | an integer, such as the rows that a scan asks for | `where it <= n`, unless it's free | any of the three, by its value |
 | a Bool, Char, float, Duration or Moment | nothing | left out |
 
+**Give a rate's divisor as `divided_by`, and don't divide the time yourself.** Times are whole microseconds, so `2ms / mib` is zero. A rate of zero time is refused as `:zero_rate`, so write `free` if you mean that. But a time that's only cut short can't be noticed: `1500us / 1000` is 1us, which charges a third too little. Write `1500us, divided_by: 1000`. A fixed cost may be zero.
+
 The `where` can be on the field, its type or its record. A limit of 2^56 or more is no limit, so a `Size` needs one just as an `Int` does. So does a `SafeInt`. Optionals, Boxes and Frozens are looked through. A field can also be a record, a tuple or a variant, but not a Decimal or a Deque. A record with private fields needs the line `pub Put is Measured { may read }`. A `unique` record needs at least one field that's private or readonly, or it doesn't build, so write `pub readonly` on one.
 
 What's inside a field needs limits and rates too, by names such as `range.start`, `keys[]` for a collection's bare items, `entries[].value`, `labels[].key` for a Map, and `operation.put.0` for a variant.
@@ -227,8 +229,9 @@ limits src/main.stet
 The rest is about the checks and the sums. **It starts from what the package has read from a type or measured in a command, and that reading and measuring are only tested.** These proofs don't rule out a panic.
 
 **Registering a type:**
-- `register` succeeds exactly when every size that needs a limit has one that can be read, every size has one rate in the right unit, no rate has an unknown name, and the worst case isn't too large to count.
-- The projection is the fixed cost plus each rate's price for its size's worst case, rounded up to a microsecond. That worst case is the size's limit in whole blocks, times the limit of each collection that it's in. No size is free unless a rate says so.
+- `register` succeeds exactly when every size that needs a limit has one that can be read, every size has one rate in the right unit, no rate has an unknown name or a time of zero, and the worst case isn't too large to count.
+- The projection is the fixed cost plus each rate's price for its size's worst case, rounded up to a microsecond. That worst case is the size's limit in whole blocks, times the limit of each collection that it's in.
+- A size is free only if it's marked as `free`. Otherwise even one byte or item of it is priced above zero.
 - A variant counts as its dearest case. If a collection's items can mix cases that are charged for, that adds at most 1us for each rate in the variant.
 - `heaviest` is the field that adds most, or the first of those that tie. It's none only if no field costs anything.
 - Caps are accepted exactly when each names a different size that has no limit. The type is then checked and projected as if the caps were its limits.
@@ -249,7 +252,7 @@ The rest is about the checks and the sums. **It starts from what the package has
 These are only tested too:
 - That `per_byte`, `per_item` and `free` make the rate that you wrote, with its block size.
 - The exact amount that `cost_of` returns.
-- Which problem a `Refusal` or an `OverCap` reports. The checks behind them are proved to name a size that really has no limit, may have one that can't be read, or is over its cap.
+- Which problem a `Refusal` or an `OverCap` reports. The checks behind them are proved to name a size that really has no limit, may have one that can't be read, is the first with a rate of zero time, or is over its cap.
 - Which fault is named if there are several, and the wording of messages.
 - The gate with other ids, or with several tasks.
 

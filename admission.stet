@@ -70,11 +70,11 @@ pub type CommandType<Command> {
 
 // Reads the limits on Command's fields, and works out its worst case: the fixed cost, plus each
 // rate at its field's limit in whole blocks, with a variant as its dearest case. Every text,
-// collection and integer needs a rate, which may be `free`.
+// collection and integer needs a rate, which may be `free`, but can't have a time of zero.
 pub fn register<Command: Measured>(fixed: Time, field_rates: [Rate]) -> CommandType<Command>
     fails Refusal {
   claim if measures.measures_of<Command>() returns found {
-    succeeds == projections.can_project(fixed, found, field_rates)
+    succeeds == projections.can_register(fixed, found, field_rates)
       and if succeeds {
         projections.is_projection_of(result.projection, fixed, found, field_rates)
       }
@@ -95,7 +95,7 @@ pub restricted fn register_with_assumed_caps<Command: Measured>(
 
   claim if measures.measures_of<Command>() returns found
       and caps.with_caps(found, assumed) returns capped {
-    succeeds == projections.can_project(fixed, capped, field_rates)
+    succeeds == projections.can_register(fixed, capped, field_rates)
       and if succeeds {
         projections.is_projection_of(result.projection, fixed, capped, field_rates)
       }
@@ -113,7 +113,7 @@ fn command_type<Command: Measured>(
 ) -> CommandType<Command> {
   claim if measures.measures_of<Command>() returns found
       and caps.with_caps(found, assumed) returns capped {
-    succeeds == projections.can_project(fixed, capped, field_rates)
+    succeeds == projections.can_register(fixed, capped, field_rates)
       and if succeeds {
         projections.is_projection_of(result.projection, fixed, capped, field_rates)
       }
@@ -131,6 +131,8 @@ fn command_type<Command: Measured>(
   {
     sizes = caps.with_caps(measures.measures_of<Command>(), assumed)
     projection = projections.projection_for(name, fixed, sizes, field_rates)
+    rates.check_times(sizes, field_rates)  // This is last, so any other problem is named first.
+    proof rates.nothing_else_is_free(projection.charges, sizes, field_rates)
     CommandType { projection, fixed, sizes, field_rates }
   } catch problem {
     fail Refusal { command: name, problem }

@@ -13,6 +13,11 @@ pub spec fn can_project(fixed: Time, measures: [Measure], field_rates: [Rate]) -
     and costs.worst_cost(fixed, charges) <= longest_time.micros()
 }
 
+pub spec fn can_register(fixed: Time, measures: [Measure], field_rates: [Rate]) -> Bool {
+  can_project(fixed, measures, field_rates)
+    and every measure in measures { not rates.has_zero_rate(measure, field_rates) }
+}
+
 pub spec fn is_projection_of(
   projection: Projection,
   fixed: Time,

@@ -83,6 +83,14 @@ pub spec fn are_charges_for(charges: [Charge], measures: [Measure], rates: [Rate
     and every at, measure in charged { is_charge_for(charges[at], measure, measures, rates) }
 }
 
+pub spec fn has_zero_rate(measure: Measure, rates: [Rate]) -> Bool {
+  any rate in rates {
+    rate.field == measure.name
+      and rate.basis is :per_byte(price) | :per_item(price)
+      and price.time == 0s
+  }
+}
+
 // Each size is marked as free, or else even one byte or item of it costs something.
 pub spec fn is_free_only_if_marked(charges: [Charge], measures: [Measure], rates: [Rate]) -> Bool {
   every measure in measures {
@@ -90,6 +98,22 @@ pub spec fn is_free_only_if_marked(charges: [Charge], measures: [Measure], rates
       or any charge in charges {
         charge.route == measure.route and price_of(charge.price, 1) > 0
       }
+  }
+}
+
+pub proof fn nothing_else_is_free(charges: [Charge], measures: [Measure], rates: [Rate]) {
+  require are_charges_for(charges, measures, rates)
+  require every measure in measures {
+    is_rated(measure, rates) and not has_zero_rate(measure, rates)
+  }
+
+  claim is_free_only_if_marked(charges, measures, rates)
+
+  charged = measures.filter(measure => is_charged(measure, rates))
+  prove every at in 0..charged.size { charges[at].price.time > 0s }
+  prove every charge in charges { price_of(charge.price, 1) > 0 }
+  prove every measure in measures {
+    if is_charged(measure, rates) { charged.has(measure) }
   }
 }
 
@@ -224,6 +248,20 @@ pub fn check_names(measures: [Measure], names: [Text]) {
   for at, name in names {
     if not measures.any(measure => measure.name == name) { fail Problem.unknown_field(name) }
     if names[..at].has(name) { fail Problem.repeated(name) }
+  }
+}
+
+// A time of zero is most likely one that was divided, as `2ms / mib` is, and not meant to be free.
+pub fn check_times(measures: [Measure], rates: [Rate]) fails Problem {
+  claim match measures.first_where(measure => has_zero_rate(measure, rates)) {
+    some(first) => fails :zero_rate(name) and name == first.name
+    none => succeeds
+  }
+
+  zeros =
+    rates.filter(rate => rate.basis is :per_byte(price) | :per_item(price) and price.time == 0s)
+  for measure in measures {
+    if zeros.any(rate => rate.field == measure.name) { fail :zero_rate(measure.name) }
   }
 }
 

@@ -114,7 +114,9 @@ test "the projection is that of a type with those limits" (
   for at, price in prices {
     time = admission.Time(price.0 * 1us)
     rates.push(
-      if at == 1 {
+      if time == 0s {
+        free(names[at])
+      } else if at == 1 {
         per_item(names[at], time, price.1)
       } else {
         per_byte(names[at], time, price.1, blocks[at])

@@ -45,8 +45,13 @@ fn request_type(prices: [DrawnPrice; 17], has_blocks: Bool) -> CommandType<Reque
   var rates: List<Rate> = counts.map(name => free(name))
   for at, price in prices {
     block_size = if has_blocks { price.block_size } else { 1 }
+    time = admission.Time(price.micros * 1us)
     rates.push(
-      per_byte(names[at], admission.Time(price.micros * 1us), price.divided_by, block_size)
+      if time == 0s {
+        free(names[at])
+      } else {
+        per_byte(names[at], time, price.divided_by, block_size)
+      }
     )
   }
 
