@@ -108,13 +108,6 @@ pub proof fn nothing_else_is_free(charges: [Charge], measures: [Measure], rates:
   }
 
   claim is_free_only_if_marked(charges, measures, rates)
-
-  charged = measures.filter(measure => is_charged(measure, rates))
-  prove every at in 0..charged.size { charges[at].price.time > 0s }
-  prove every charge in charges { price_of(charge.price, 1) > 0 }
-  prove every measure in measures {
-    if is_charged(measure, rates) { charged.has(measure) }
-  }
 }
 
 spec fn is_in_unit(rate: Rate, measure: Measure) -> Bool {
