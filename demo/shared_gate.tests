@@ -51,3 +51,94 @@ test "neither a task that's refused for its id nor passing time takes off a runn
 
   expect total() == 0s and admissions().size == 1
 }
+
+// `outer_panic` is in another task of the same request, so it stops `serve` itself.
+type Ending = success | failure | panic | outer_panic | cancel | deadline
+
+data Job {
+  id: Int where 0 <= it <= 2,
+  cost_ms: Int where 1 <= it <= 7,
+  seconds: Int where 0 <= it <= 3,
+  ending: Ending,
+}
+
+fn Job.cost(self) -> admission.Time { admission.Time(@cost_ms * 1ms) }
+
+fn Job.run_time(self) -> Duration { @seconds * 1s + 500ms }
+
+fn Job.run(self) {
+  projection = costing(@cost())
+  time = @run_time()
+  match @ending {
+    :success | :failure | :panic => serve(@id, projection, () => {
+      write(time)
+      if @ending is :failure { fail WriteError.disk_full }
+      if @ending is :panic { panic("a bug") }
+    })
+    :outer_panic => tasks.isolated(() => {
+      _ = tasks.all(
+        () => serve(@id, projection, () => write(1h)),
+        () => {
+          _ = tasks.sleep(time)
+          panic("a bug")
+        },
+      )
+    }) catch tasks.StopReport(_) {}
+    :cancel => tasks.cancel_when(
+      () => serve(@id, projection, () => write(1h)),
+      () => { _ = tasks.sleep(time) },
+    )
+    :deadline => _ = tasks.within(time, () => serve(@id, projection, () => write(1h)))
+  }
+}
+
+type Jobs = List<Job> where it.size <= 8
+
+test "the total is that of the admitted commands that are still running" (jobs: Jobs) {
+  sim.set_max_delay(0ms)
+  sim.allow_panics(jobs.size)
+
+  // A job arrives each second, and ends on a half second. These are the admitted ones' ends.
+  var admitted = List<(Job, Duration)>()
+  for at, job in jobs {
+    running = admitted.filter(((_, end)) => end > at * 1s)
+    fits = running.sum(((other, _)) => other.cost_ms) + job.cost_ms <= 10
+    if fits and running.all(((other, _)) => other.id != job.id) {
+      admitted.push((job, at * 1s + job.run_time()))
+    }
+  }
+
+  _ = tasks.all(
+    () => tasks.each_index(jobs.size, at => {
+      _ = tasks.sleep(at * 1s)
+      jobs[at].run()
+    }),
+    () => tasks.each_index(24, tick => {
+      now = tick * 500ms + 250ms
+      _ = tasks.sleep(now)
+      running = admitted.filter(((job, end)) => end - job.run_time() < now < end)
+      expect total() == running.sum(((job, _)) => job.cost_ms) * 1ms
+    }),
+  )
+}
+
+test "tasks that start and end together leave just the share of one that outlasts them" (
+  endings: [Ending; 4],
+) {
+  sim.allow_panics(endings.size)
+  simulate(only: [], () => {
+    _ = tasks.all(
+      () => serve(0, costing(1ms), () => write(1h)),
+      () => {
+        _ = tasks.sleep(1m)
+        tasks.each_index(
+          4,
+          at => Job { id: at % 3, cost_ms: 4, seconds: 0, ending: endings[at] }.run(),
+        )
+        expect total() == 1ms
+      },
+    )
+  })
+
+  expect total() == 0s
+}
