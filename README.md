@@ -41,7 +41,7 @@ demo/main.stet has more kinds of command. Build it with `stet build demo/main.st
 
 Rates and bounds are of type `Time`, a Duration that isn't negative. For one that's read from a setting, use `Time.of`.
 
-The gate doesn't hold or run commands, so give `admit` and `lower` a projection that covers the one that you queue. To share a gate among tasks, declare `shared port Queue = Gate<Int> { admit, lower, finish }`.
+The gate doesn't hold or run commands, so give `admit` and `lower` a projection that covers the one that you queue.
 
 ## From header to finish
 A type's projection covers its largest command, so it turns away small ones that would fit. This service admits a command by the size in its header, lowers it to its own projection once the body has arrived, and finishes it when it has run.
@@ -127,6 +127,95 @@ all finished, with 0s queued
 **Keep what `on_header` returns with its own request, and never look it up by id.** A client whose header was refused may still send a body, and its id may be another command's. It has no `Admitted`, so it can't run, lower or finish anything.
 
 If you already have the command, just admit it with `put.projection_of(command)`. That takes longer for a collection with more items, but not for a payload with more bytes.
+
+## Sharing a gate among tasks
+A task that panics skips the rest of its code, even a `catch`, so a call of `finish` there isn't enough. The total never falls just because time passes, so that share would stay for good. Give `Admitted` a `cleanup` instead, which runs whether its task succeeds, fails, panics or is canceled:
+```stet
+import storage/admission {
+  CostsMore, Gate, NotOutstanding, Projection, Rejection, Time, free, per_byte, register,
+}
+import tasks
+
+const mib = 1 << 20
+
+data Put { key: Text where it.size <= 256, payload: List<u8> where it.size <= 4 * mib }
+
+shared port Queue = Shares { admit, lower, release, queued }
+
+type Shares { gate: Gate<Int>, serials: Map<Int, Int> = Map(), last_serial: Int = 0 }
+
+// Only a command that was admitted gets one of these. Its share lasts just as long as this does.
+unique type Admitted { id: Int, serial: Int, completion: Time } cleanup Queue.release(id, serial)
+
+fn Shares.admit(edit self, id: Int, projection: Projection) -> Admitted fails Rejection {
+  completion = @gate.admit(id, projection)
+  @last_serial += 1
+  @serials[id] = @last_serial
+  Admitted { id, serial: @last_serial, completion }
+}
+
+fn Shares.lower(edit self, admitted: Admitted, projection: Projection)
+    fails CostsMore | NotOutstanding {
+  @gate.lower(admitted.id, projection)
+}
+
+// A cleanup that's interrupted runs again, and by then the id may be another command's.
+fn Shares.release(edit self, id: Int, serial: Int) {
+  if @serials.get(id) != serial { return }
+  @serials.swap_remove(id)
+  @gate.finish(id) catch _ { panic("an admitted command is outstanding") }
+}
+
+fn Shares.queued(self) -> Time { @gate.queued }
+
+fn serve(id: Int, projection: Projection, work: concurrent fn() fails WriteError) {
+  tasks.isolated(() => {
+    admitted = Queue.admit(id, projection)
+    Console.print("#{id} admitted, and done within {admitted.completion}")
+    work()
+  }) catch problem {
+    Console.print("#{id} didn't succeed: {problem}")
+  }
+
+  Console.print("  {Queue.queued()} queued")
+}
+
+type WriteError = disk_full | canceled
+
+fn write(time: Duration) {
+  if tasks.sleep(time) is not :woke { fail WriteError.canceled }
+}
+
+fn main() {
+  put = register<Put>(200us, [free("key"), per_byte("payload", 2ms, divided_by: mib)]).projection
+  with Queue = Shares { gate: Gate<Int>.new(10ms) } {
+    serve(1, put, () => panic("a bug"))
+    serve(2, put, () => fail WriteError.disk_full)
+    tasks.cancel_when(() => serve(3, put, () => write(1h)), () => { _ = tasks.sleep(1ms) })
+
+    // Two clients use the same id at once.
+    tasks.each_index(2, _ => serve(4, put, () => write(8ms)))
+  }
+}
+```
+```
+#1 admitted, and done within 8.2ms
+#1 didn't succeed: the work panicked
+  0s queued
+#2 admitted, and done within 8.2ms
+#2 didn't succeed: disk_full
+  0s queued
+#3 admitted, and done within 8.2ms
+#3 didn't succeed: canceled
+  0s queued
+#4 admitted, and done within 8.2ms
+#4 didn't succeed: a command with that id is still outstanding
+  8.2ms queued
+  0s queued
+```
+- **Admit a command in the task that runs it, and keep the `Admitted` until it has ended.** Give it a name, since `_ = Queue.admit(…)` drops it at once.
+- Leave `release` to the cleanup. To go from header to finish, have that task admit the header, read the body, call `Queue.lower` and run the command. If any step fails, the rest are skipped and the share is given back.
+- Run each command in `tasks.isolated`, a pool's worker or a server's request, since a panic anywhere else ends the process. Put the `with` outside those, and write `locked port` if several cores share the gate.
 
 ## Limits and rates
 | A field that's | Is limited by | And its rate is |
@@ -255,6 +344,7 @@ These are only tested too:
 - Which problem a `Refusal` or an `OverCap` reports. The checks behind them are proved to name a size that really has no limit, may have one that can't be read, is the first with a rate of zero time, or is over its cap.
 - Which fault is named if there are several, and the wording of messages.
 - The gate with other ids, or with several tasks.
+- That this page's examples count each admitted command until it ends, and no longer.
 
 The tests include these:
 - Generated commands are compared with costs worked out by hand, with their own and their type's projections, and with ones from declared sizes that they keep to, both with generated block sizes and with none. The gate is compared with a plain list.
@@ -264,6 +354,7 @@ The tests include these:
 - test/bytes.sh times a command's own projection with payloads of 1 byte and of 16 MiB, with and without blocks.
 - test/limits.sh writes an integer's limit in many ways and places, some behind a method that has a field's name and some on each side of its width, and checks that each is counted or refused as this page says.
 - The header-to-finish example is compared with a plain list of requests, for generated headers, bodies and hang-ups whose ids clash.
+- The shared gate's example is compared with the tasks that are still running, for generated tasks that overlap, share ids and end in each way.
 - test/readme.sh runs this page's examples in a project that adds the package, and checks that each ban stops the build for its own call, and not for the other.
 - test/misuse.sh checks that the compiler refuses an importer's attempts to make up a projection, to change a gate's total or bound, or to write a block size below 1, and that a `unique` record whose fields are all `pub` doesn't build.
 

@@ -1,18 +1,11 @@
 import sim
 import system { FakeStdout }
 
-with Console = FakeStdout.new(), Queue = Gate<Int>.new(10ms)
+with Console = FakeStdout.new(), Queue = Shares { gate: Gate<Int>.new(10ms) }
 
 data Ping {}
 
 fn costing(time: admission.Time) -> Projection { register<Ping>(time, []).projection }
-
-// A port can't read the gate's field, so this asks when a command that takes no time would end.
-fn total() -> Duration {
-  queued = Queue.admit(-1, costing(0s)) catch _ { panic("there's room for nothing") }
-  Queue.finish(-1) catch _ { panic("it was just admitted") }
-  queued
-}
 
 fn put() -> Projection {
   register<Put>(200us, [free("key"), per_byte("payload", 2ms, divided_by: mib)]).projection
@@ -28,13 +21,13 @@ test "a share is given back whether its task panics, fails, is canceled or succe
   sim.allow_panics(1)
   projection = put()
   serve(1, projection, () => panic("a bug"))
-  expect total() == 0s
+  expect Queue.queued() == 0s
   serve(2, projection, () => fail WriteError.disk_full)
-  expect total() == 0s
+  expect Queue.queued() == 0s
   tasks.cancel_when(() => serve(3, projection, () => write(1h)), () => { _ = tasks.sleep(1ms) })
-  expect total() == 0s
+  expect Queue.queued() == 0s
   serve(4, projection, () => write(8ms))
-  expect total() == 0s
+  expect Queue.queued() == 0s
   expect admissions() == [1, 2, 3, 4].map(id => "#{id} admitted, and done within 8.2ms")
 }
 
@@ -45,11 +38,33 @@ test "neither a task that's refused for its id nor passing time takes off a runn
     () => {
       _ = tasks.sleep(1h)
       serve(1, projection, () => panic("a refused command ran"))
-      expect total() == 8200us
+      expect Queue.queued() == 8200us
     },
   )
 
-  expect total() == 0s and admissions().size == 1
+  expect Queue.queued() == 0s and admissions().size == 1
+}
+
+test "a cleanup that runs again leaves the next command with that id alone" {
+  first = Queue.admit(1, put())
+  Queue.release(first.id, first.serial)
+  second = Queue.admit(1, put())
+  _ = take first
+  expect Queue.queued() == 8200us
+  _ = take second
+  expect Queue.queued() == 0s
+}
+
+test "a command that was lowered gives back the rest of its share when it panics" {
+  sim.allow_panics(1)
+  tasks.isolated(() => {
+    admitted = Queue.admit(1, put())
+    Queue.lower(admitted, costing(1ms))
+    expect Queue.queued() == 1ms
+    panic("a bug")
+  }) catch tasks.StopReport(_) {}
+
+  expect Queue.queued() == 0s
 }
 
 // `outer_panic` is in another task of the same request, so it stops `serve` itself.
@@ -117,7 +132,7 @@ test "the total is that of the admitted commands that are still running" (jobs: 
       now = tick * 500ms + 250ms
       _ = tasks.sleep(now)
       running = admitted.filter(((job, end)) => end - job.run_time() < now < end)
-      expect total() == running.sum(((job, _)) => job.cost_ms) * 1ms
+      expect Queue.queued() == running.sum(((job, _)) => job.cost_ms) * 1ms
     }),
   )
 }
@@ -135,10 +150,10 @@ test "tasks that start and end together leave just the share of one that outlast
           4,
           at => Job { id: at % 3, cost_ms: 4, seconds: 0, ending: endings[at] }.run(),
         )
-        expect total() == 1ms
+        expect Queue.queued() == 1ms
       },
     )
   })
 
-  expect total() == 0s
+  expect Queue.queued() == 0s
 }

@@ -32,7 +32,7 @@ expect_demo() {
   block "$1" | sed 's|^import storage/admission|import admission|' | diff -u - "$package/demo/$2"
 }
 
-[[ -z $(block 11) ]] || fail "README.md has an example that this script doesn't run"
+[[ -z $(block 13) ]] || fail "README.md has an example that this script doesn't run"
 
 block 1 > src/main.stet
 expect_output "$(block 2)"
@@ -43,6 +43,10 @@ expect_demo 3 header.stet
 
 block 5 > src/main.stet
 expect_output "$(block 6)"
+expect_demo 5 shared_gate.stet
+
+block 7 > src/main.stet
+expect_output "$(block 8)"
 
 # The other two are fragments, so they're given the first one's import and constant.
 preamble=$(block 1 | grep -E '^(import|const) ')
@@ -50,7 +54,7 @@ preamble=$(block 1 | grep -E '^(import|const) ')
 cat > src/main.stet <<END
 $preamble
 
-$(block 7)
+$(block 9)
 
 fn main() {
   read_type = register<Read>(0s, [free("offset"), per_byte("length", 2ms, divided_by: mib)])
@@ -66,7 +70,7 @@ $preamble
 data Append { payload: List<u8> }
 
 fn main() {
-$(block 8 | sed 's/^/  /')
+$(block 10 | sed 's/^/  /')
   var gate = Gate<Int>.new(10ms)
   _ = gate.admit(1, append.projection)
   gate.lower(1, append.projection_of(Append { payload: [1] }))
@@ -93,8 +97,8 @@ expect_ban() {
 
 # Any function can be banned by name, but this only catches one that's marked by `weakens`.
 no_opt_outs=$'limits src/main.stet\n  nobody may use other opt-outs'
-no_caps=$(block 9)
-no_declared_sizes=$(block 10)
+no_caps=$(block 11)
+no_declared_sizes=$(block 12)
 
 # This program assumes a cap, projects from a command and lowers it, but declares nothing.
 expect_ban "$no_opt_outs" register_with_assumed_caps
