@@ -1,6 +1,7 @@
 #!/usr/bin/env bash
 # However a size is nested, a type's largest command costs exactly its projection, and has the same
-# one of its own. The type is refused if any one of its rates is left out.
+# one of its own. The type is refused if any one of its rates is left out. Generic code that
+# puts the outermost holder round any measured type gets the same projection.
 #
 # A test can't generate types, so this puts each kind of size in each stack of up to two holders,
 # and a text in each stack of three. It writes out the largest value of each, and works out that
@@ -37,21 +38,30 @@ holders=(
 
 types='' checks='' count=0
 
+for at in "${!holders[@]}"; do
+  types+="data Generic$at<T> { r: ${holders[at]%%|*} }
+fn project_$at<T: Measured>(rates: [Rate]) -> Projection {
+  register<Generic$at<T>>(0s, rates).projection
+}
+"
+done
+
 # Takes a type, its largest value, that value's cost, the rates, and how many holders may go round.
 add_commands() {
-  local id=$((++count)) holder type value step items price others
+  local id=$((++count)) at type value step items price others
   types+="type T$id = $1"$'\n'"fn largest_$id() -> T$id { $2 }"$'\n'"data C$id { r: T$id }"$'\n'
   checks+="  wrong += check(C$id { r: largest_$id() }, [${4//%/r}], $3)"$'\n'
   if (($5 == 0)); then return; fi
 
-  for holder in "${holders[@]}"; do
-    IFS='|' read -r type value step items price others <<< "$holder"
+  for at in "${!holders[@]}"; do
+    IFS='|' read -r type value step items price others <<< "${holders[at]}"
     local cost=$3 rates=${4//%/%$step}${others:+, $others}
     if [[ $items ]]; then
       cost=$((items * (price + $3)))
       rates="per_item(\"%\", ${price}us), $rates"
     fi
 
+    checks+="  wrong += check_generic(project_$at<T$id>([${rates//%/r}]), $cost)"$'\n'
     add_commands "${type//T/T$id}" "${value//V/largest_$id()}" $cost "$rates" $(($5 - 1))
   done
 }
@@ -66,7 +76,7 @@ done
 mkdir -p tmp/shapes
 trap 'rm -r tmp/shapes' EXIT
 cat > tmp/shapes/main.stet <<END
-import admission { Measured, Rate, Share, free, per_byte, per_item, register }
+import admission { Measured, Projection, Rate, Share, free, per_byte, per_item, register }
 
 type Word = Text where it.size <= 4
 fn words() -> List<Word> { ["left", "last"] }
@@ -102,6 +112,13 @@ fn check<Command: Measured>(largest: Command, rates: [Rate], micros: Int) -> Int
   Console.print("{rates.map(rate => rate.field)} should cost {micros}us")
   Console.print("  projected: {projection.cost.micros()}us\n  largest: {cost.micros()}us")
   Console.print("  its own projection: {own.cost.micros()}us")
+  1
+}
+
+fn check_generic(projection: Projection, micros: Int) -> Int {
+  cost = projection.cost
+  if cost.micros() == micros and projection.heaviest == Share { field: "r", cost } { return 0 }
+  Console.print("{projection.command} should cost {micros}us, and not {cost.micros()}us")
   1
 }
 
