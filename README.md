@@ -227,7 +227,7 @@ fn main() {
 
 **Give a rate's divisor as `divided_by`, and don't divide the time yourself.** Times are whole microseconds, so `2ms / mib` is zero. A rate of zero time is refused as `:zero_rate`, so write `free` if you mean that. But a time that's only cut short can't be noticed: `1500us / 1000` is 1us, which charges a third too little. Write `1500us, divided_by: 1000`. A fixed cost may be zero.
 
-The `where` can be on the field, its type or its record. A limit of 2^56 or more is no limit, so a `Size` needs one just as an `Int` does. So does a `SafeInt`. Optionals, Boxes and Frozens are looked through. A field can also be a record, a tuple or a variant, but not a Decimal or a Deque. A record with private fields needs the line `pub Put is Measured { may read }`. A `unique` record needs at least one field that's private or readonly, or it doesn't build, so write `pub readonly` on one.
+The `where` can be on the field, its type or its record. A limit of 2^56 or more is no limit, so a `Size` needs one just as an `Int` does. So does a `SafeInt`. Optionals, Boxes and Frozens are looked through. A field can also be a record, a tuple or a variant, but not a Decimal or a Deque. A record with private fields needs the line `pub Put is Measured { may read }`. A `unique` record needs at least one field that's private or readonly, or it doesn't build, so write `pub readonly` on one. Generic code needs only `T: Measured` to register a record that holds a `T`.
 
 What's inside a field needs limits and rates too, by names such as `range.start`, `keys[]` for a collection's bare items, `entries[].value`, `labels[].key` for a Map, and `operation.put.0` for a variant.
 
@@ -350,7 +350,7 @@ The tests include these:
 - Generated commands are compared with costs worked out by hand, with their own and their type's projections, and with ones from declared sizes that they keep to, both with generated block sizes and with none. The gate is compared with a plain list.
 - With generated prices, a projection from declared sizes is compared with that of a type that has those limits.
 - With generated prices, every mix of full cases in a type with nested variants is compared with its projection, which also has to be within the allowance of its dearest case.
-- test/shapes.sh nests each kind of size in many ways, and checks that each type's largest command costs exactly its own projection and its type's, and that each of its rates is needed.
+- test/shapes.sh nests each kind of size in many ways, and checks that each type's largest command costs exactly its own projection and its type's, that each of its rates is needed, and that generic code gets the same projection.
 - test/bytes.sh times a command's own projection with payloads of 1 byte and of 16 MiB, with and without blocks.
 - test/limits.sh writes an integer's limit in many ways and places, some behind a method that has a field's name and some on each side of its width, and checks that each is counted or refused as this page says.
 - The header-to-finish example is compared with a plain list of requests, for generated headers, bodies and hang-ups whose ids clash.

@@ -81,7 +81,8 @@ every other type is Openness {
   can_have_claim = true
 }
 
-// Asking nothing of a record's parts lets them be types that an importer can't name.
+// Asking nothing of a record's parts lets them be types that an importer can't name. A type
+// parameter only has the traits that it lists, so Measured brings this one.
 trait Anything {}
 
 every other type is Anything {}
@@ -89,7 +90,7 @@ every other type is Anything {}
 // A type that a command can hold. A record with private fields needs the line
 // `Put is Measured { may read }`. The members are internal, so that no type can misreport its own
 // limits.
-pub trait Measured: Openness reads {
+pub trait Measured: Openness + Anything reads {
   internal const is_byte: Bool = false
   internal const record_name: Str? = none
   internal describe(at: Position, edit found: List<Measure>) fails Problem uses nothing

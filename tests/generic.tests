@@ -23,11 +23,11 @@ type Read { pub readonly length: u32 }
 test "an envelope is refused for what it holds" {
   expect register_envelope<Text>([per_byte("body", 2ms, divided_by: mib)]) fails Refusal {
     problem: :unbounded("body"),
-    ..
+    ..,
   }
 
   expect register_envelope<Read>([per_byte("body.length", 2ms, divided_by: mib)]) fails Refusal {
     problem: :may_be_claimed("body.length"),
-    ..
+    ..,
   }
 }
