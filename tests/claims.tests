@@ -93,3 +93,14 @@ Cached is Json { skip is_warm }
 Cached is Measured { may read }
 
 expect cost<Cached>(charged) fails Refusal { problem: :may_be_claimed("a"), .. }
+
+test "the refusal gives a skipped field as a possible reason" {
+  refusal = Refusal { command: "Cached", problem: :may_be_claimed("a") }
+  expect "{refusal}".contains("or with a field that's skipped for a format")
+}
+
+data CachedAndLimited { a: u8 where it <= 100, is_warm: Bool = false }
+CachedAndLimited is Json { skip is_warm }
+CachedAndLimited is Measured { may read }
+
+expect register<CachedAndLimited>(200us, charged).projection.cost == 300us
