@@ -2,7 +2,7 @@
 # A limit on an integer is counted if it's written as README.md says, and is refused as unreadable
 # if it's written in any other `where`. It's never passed over for the integer's width, or reported
 # as missing. A limit that's only in a claim is refused too, and so is an integer of over 32 bits
-# that has no limit.
+# that has no limit. A refusal for a possible claim gives a reason that's true of the record.
 #
 # A test can't generate types, so this writes a command type for each wording of "at most 100" in
 # each place that a condition can go, with each kind of integer.
@@ -105,6 +105,16 @@ claim_places=(
   'r[].n|@n|type T# { pub readonly n: N } ^claim W; data C# { r: [T#;1] }'
 )
 
+# These have no claim, and no private or readonly field, but look the same to the package.
+skipping_places=(
+  'n||data C# { n: N, on: Bool = false }; C# is Json { skip on }; C# is Measured { may read }'
+  'n||data C# { n: N, on: Bool = false }; C# is Audited { skip on }; C# is Measured { may read }'
+  'r.n||data C# { r: Inner<N>, on: Bool = false }; C# is Audited { skip on };
+    C# is Measured { may read }'
+  'r.n||data T# { n: N, on: Bool = false }; T# is Json { skip on }; T# is Measured { may read };
+    data C# { r: T#? }'
+)
+
 types='' checks='' count=0
 
 # Given a place, a wording and an Outcome, adds a command type for each of the integers that follow.
@@ -152,7 +162,7 @@ for id in "${names[@]}"; do
   done
 done
 
-for place in "${claim_places[@]}"; do
+for place in "${claim_places[@]}" "${skipping_places[@]}"; do
   add_types "$place" 'X <= 100' :may_be_claimed u16 u32 i32 Ascii
   add_types "$place" 'X <= 100' :unbounded Int Size SafeInt
 done
@@ -187,6 +197,7 @@ mkdir -p tmp/limits
 trap 'rm -r tmp/limits' EXIT
 cat > tmp/limits/main.stet <<END
 import admission { Measured, Rate, free, per_item, register }
+import json { Json }
 
 const quarter = 25
 const computed = u8(10.pow(2))
@@ -198,6 +209,10 @@ data Sized<N> { size: N }
 type Own<T> = distinct T
 type Operation<N> = scan(N) | flush
 
+// A trait that goes through a record's fields, but isn't a format.
+trait Audited reads {}
+every record of Measured is Audited {}
+
 type Outcome = counted(Int) | unreadable | may_be_claimed | unbounded
 
 $types
@@ -205,6 +220,13 @@ fn outcome<Command: Measured>(rate: Rate) -> Text {
   rates: List<Rate> = if rate.field.contains("[]") { [free("r"), rate] } else { [rate] }
   command_type = register<Command>(1us, rates) catch refusal { return "{refusal}" }
   "{command_type.projection.cost.micros()}us"
+}
+
+// The words for what these declarations really have, which a refusal has to give as a reason.
+fn true_reason(declarations: Str) -> Str {
+  if declarations.contains("Json \{ skip") { return "skipped for a format" }
+  if declarations.contains("skip") { return "skipped for a format or another trait" }
+  if declarations.contains("readonly") { "readonly" } else { "private" }
 }
 
 // Returns 1 if the type is handled wrongly.
@@ -215,6 +237,7 @@ fn check<Command: Measured>(field: Str, expected: Outcome, declarations: Str) ->
     :counted(limit) => charged == "{limit + 1}us"
     :unreadable => charged.contains(": {field} has a condition that couldn't be read")
     :may_be_claimed => charged.contains(": {field} is in a record with private or readonly fields")
+      and charged.contains(true_reason(declarations))
     :unbounded => charged.ends_with(": {field} has no upper limit")
   }
 
