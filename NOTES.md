@@ -34,7 +34,7 @@ None.
 - A readable limit within the integer's width counts, even beside a tighter one that can't be read. One that's above the width limits nothing, so it doesn't excuse an unreadable condition or a possible claim.
 - If a type has both a field with no limit and an integer that may have one that can't be read, the refusal names the field with no limit.
 - A claim is never counted as a limit. A text, a collection or a wider integer that has only a claim counts as unlimited, and can be given a cap. But if a format such as Json can build the record, a claim that names a charged integer counts as a condition that can't be read.
-- A record that skips a field for a format is treated as one with private fields.
+- A record that skips a field for a format, or for any other trait, is treated as one with private fields.
 - A `unique` record needs one field that's private or readonly, and one is enough.
 - A word in a condition's string counts as a mention if any of its strings has a brace, several lines or a run of backticks.
 - A type that holds itself is refused, and so is one whose line skips a field.

@@ -275,7 +275,7 @@ data Scan { rows: Int, bytes: Int } where rows <= 1000, bytes <= mib
 
 A condition mentions an integer if it names it, as `rows <= 1000 and bytes <= mib` and `range.length <= mib` do. It also does if it uses something that holds the integer, as `is_valid(range)`, `range.end()` and `lengths.all(n => n <= mib)` do, unless that's only for a collection's `size` or `is_empty()`.
 
-**A `claim` below a record is never read, so write the limit in a `where` as well.** The package can't even tell whether there's a claim, only that a record has the private or readonly fields that one needs. A record that skips a field for a format looks the same. So an integer that's charged for, anywhere in such a record, needs a limit that can be read, and that's within its width. Without one it's refused as `:may_be_claimed`, or as `:unbounded` if it's as wide as an `Int`. It's `:unreadable` if a format builds the record and a claim names the integer.
+**A `claim` below a record is never read, so write the limit in a `where` as well.** The package can't even tell whether there's a claim, only that a record has the private or readonly fields that one needs. A record that skips a field for a format, or for any other trait, looks the same. So an integer that's charged for, anywhere in such a record, needs a limit that can be read, and that's within its width. Without one it's refused as `:may_be_claimed`, or as `:unbounded` if it's as wide as an `Int`. It's `:unreadable` if a format builds the record and a claim names the integer.
 
 Any other integer of up to 32 bits that no such condition mentions is limited by its width.
 

@@ -66,7 +66,8 @@ data Position {
 
 // type_parts doesn't show a record's claims to a trait that only reads. But a claim can only be
 // about private or readonly fields, and a record that has those has no shape for a trait that
-// builds. So this one builds nothing, and is only asked which of its blocks a type fits.
+// builds. So this one builds nothing, and is only asked which of its blocks a type fits. A record
+// that skips a field for another trait has no such shape either, so it can't be told from those.
 //
 // A `unique` record whose fields are all `pub` fits the first block, which stops the build. No
 // block can single it out, and a trait that only reads can't tell a readonly field from a `pub`

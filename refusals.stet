@@ -30,9 +30,9 @@ Refusal is Shown {
           + " tests after a comma, as in `type Length = u32 where it <= 65536, it % 4096 == 0`."
           + " {width_advice}"
       :may_be_claimed(name) =>
-        "{name} is in a record with private or readonly fields, so it may have a claim that"
-          + " couldn't be read. Give the integer a limit in a `where`, as in"
-          + " `length: u32 where it <= 65536`. {width_advice}"
+        "{name} is in a record with private or readonly fields, or with a field that's skipped for"
+          + " a format or another trait, so it may have a claim that couldn't be read. Give the"
+          + " integer a limit in a `where`, as in `length: u32 where it <= 65536`. {width_advice}"
       :recursive("") => "it holds itself, so it has no upper limit"
       :recursive(name) => "{name} holds itself, so it has no upper limit"
       :skipped(name) => "{name} is skipped, so its limit can't be read"

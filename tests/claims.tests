@@ -23,8 +23,9 @@ test "an integer with only a claim isn't projected from its width" {
   expect cost<Visible>(charged) fails Refusal { problem: :may_be_claimed("a"), .. }
   expect cost<Hidden>(charged) fails Refusal { problem: :may_be_claimed("a"), .. }
   expect "{Refusal { command: "Hidden", problem: :may_be_claimed("a") }}"
-    == "Hidden can't be registered: a is in a record with private or readonly fields, so it may"
-      + " have a claim that couldn't be read. Give the integer a limit in a `where`, as in"
+    == "Hidden can't be registered: a is in a record with private or readonly fields, or with a"
+      + " field that's skipped for a format or another trait, so it may have a claim that couldn't"
+      + " be read. Give the integer a limit in a `where`, as in"
       + " `length: u32 where it <= 65536`."
       + " The limit only counts if the integer's type can hold it, so a u16's can be at most 65535"
 }
