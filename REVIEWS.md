@@ -1,4 +1,5 @@
 # Reviews
+Of the questions below, items 1, 6, 8 and 9 have been fixed, and the owner has settled the others as they stand.
 
 ## 2027-01-07, after "Charge for whole blocks"
 **No bug found.** What was tried, from a project that adds the package:
