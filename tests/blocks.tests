@@ -1,46 +1,37 @@
 // Every fixed cost here is 200us, and bytes cost 2ms a MiB.
 
 import admission {
-  BlockSize, Cap, CommandType, Declared, Gate, Late, OverCap, Price, Rate, Refusal, Share, free,
+  BlockSize, CommandType, Declared, Gate, Late, OverCap, Price, Rate, Refusal, Share, free,
   per_byte, per_item, register,
 }
-import ./commands { Blob, mib }
-import ./storage { PutMany, zeros }
-
-fn blocks(field: Str, block_size: BlockSize = 4096) -> Rate {
-  per_byte(field, 2ms, divided_by: mib, block_size: block_size)
+import ./commands {
+  AppendChunks, Blob, Put, PutMany, append_chunks_type, bytes, mib, put_many_type, put_type, zeros,
 }
 
-data Put { payload: Blob }
-
-fn put_type() -> CommandType<Put> { register<Put>(200us, [blocks("payload")]) }
+const block = 4096
 
 test "a payload is charged for the whole blocks that it uses" {
-  put = put_type()
-  one_block = Put { payload: zeros(each(1, 4096)) }
+  put = put_type(block)
+  one_block = Put { key: "k", payload: zeros(each(1, 4096)) }
   expect put.cost_of(one_block) == 208us and put.projection_of(one_block).cost == 208us
   expect put.projection_of(one_block).heaviest == Share { field: "payload", cost: 8us }
-  expect put.cost_of(Put { payload: zeros(4097) }) == 216us
+  expect put.cost_of(Put { key: "k", payload: zeros(4097) }) == 216us
   expect put.projection.cost == 8200us
 }
 
 test "an empty payload uses no block" {
-  expect put_type().cost_of(Put { payload: [] }) == 200us
-  expect put_type().projection_of(Put { payload: [] }).heaviest is none
+  expect put_type(block).cost_of(Put { key: "k", payload: [] }) == 200us
+  expect put_type(block).projection_of(Put { key: "k", payload: [] }).heaviest is none
 }
 
 test "with no block size, or one of 1, a byte is charged as a byte" {
-  rate = each(per_byte("payload", 2ms, divided_by: mib), blocks("payload", 1))
-  expect register<Put>(200us, [rate]).cost_of(Put { payload: [7] }) == 201us
-}
-
-fn put_many_type() -> CommandType<PutMany> {
-  register<PutMany>(200us, [per_item("payloads", 10us), blocks("payloads[]")])
+  rate = each(per_byte("payload", 2ms, divided_by: mib), bytes("payload", block_size: 1))
+  expect register<Put>(200us, [free("key"), rate]).cost_of(Put { key: "k", payload: [7] }) == 201us
 }
 
 test "a gate admits only as many batches of small values as the disk can write" {
   batch = PutMany { payloads: List.filled(500, Blob(zeros(100))) }
-  projection = put_many_type().projection_of(batch)
+  projection = put_many_type(block).projection_of(batch)
   expect projection.cost == 9107us
   expect projection.heaviest == Share { field: "payloads", cost: 8907us }
 
@@ -50,52 +41,42 @@ test "a gate admits only as many batches of small values as the disk can write" 
 }
 
 test "items never share a block, and their blocks are priced together" {
-  expect put_many_type().cost_of(PutMany { payloads: [[], zeros(1), zeros(4097)] }) == 254us
+  expect put_many_type(block).cost_of(PutMany { payloads: [[], zeros(1), zeros(4097)] }) == 254us
 }
 
-data Write { value: Blob, journal: Blob }
+data Journaled { value: Blob, journal: Blob }
 
 test "each rate has its own block size, and the heaviest field goes by the rounded sizes" {
-  write = register<Write>(200us, [per_byte("value", 2ms, divided_by: mib), blocks("journal")])
-  projection = write.projection_of(Write { value: zeros(1000), journal: zeros(10) })
+  journaled = register<Journaled>(200us, [bytes("value"), bytes("journal", block_size: block)])
+  projection = journaled.projection_of(Journaled { value: zeros(1000), journal: zeros(10) })
   expect projection.cost == 210us and projection.heaviest == Share { field: "journal", cost: 8us }
 }
 
 data Read { length: Int where it <= mib }
 
 test "an integer that's charged by the byte is rounded up too" {
-  reads = register<Read>(200us, [blocks("length", 65_536)])
+  reads = register<Read>(200us, [bytes("length", block_size: 65_536)])
   expect reads.cost_of(Read { length: each(1, 65_536) }) == 325us
   expect reads.cost_of(Read { length: 65_537 }) == 450us
   expect reads.cost_of(Read { length: each(0, -1) }) == 200us
 }
 
-data Append { chunks: List<List<u8>> where it.size <= 8 }
-
-fn append_type(cap: Size) -> CommandType<Append> {
-  admission.register_with_assumed_caps<Append>(
-    200us,
-    [per_item("chunks", 10us), blocks("chunks[]")],
-    [Cap { field: "chunks[]", limit: cap }],
-  )
-}
-
 test "a command that's over its cap still costs whole blocks" {
-  append = append_type(mib)
-  expect append.projection_of(Append { chunks: [zeros(mib)] }).cost == 2210us
+  append = append_chunks_type(mib, block)
+  expect append.projection_of(AppendChunks { key: "k", chunks: [zeros(mib)] }).cost == 2210us
 
-  over = Append { chunks: [zeros(mib + 1)] }
+  over = AppendChunks { key: "k", chunks: [zeros(mib + 1)] }
   expect append.projection_of(over) fails OverCap { field: "chunks[]", cap: 1_048_576, .. }
   expect append.cost_of(over) == 2218us
 }
 
 test "a command is admitted by its declared size, and lowered to its own blocks" {
-  put = put_type()
+  put = put_type(block)
   var gate = Gate<Int>.new(50ms)
   declared = put.projection_from_declared_sizes([Declared { field: "payload", size: 8192 }])
   expect gate.admit(1, declared) == 216us
 
-  gate.lower(1, put.projection_of(Put { payload: zeros(100) }))
+  gate.lower(1, put.projection_of(Put { key: "k", payload: zeros(100) }))
   expect gate.queued == 208us
 }
 
@@ -119,7 +100,7 @@ type Small = List<u8> where it.size <= 100
 data Batch { values: List<Small> where it.size <= 500 }
 
 fn batch_type() -> CommandType<Batch> {
-  register<Batch>(200us, [per_item("values", 10us), blocks("values[]")])
+  register<Batch>(200us, [per_item("values", 10us), bytes("values[]", block_size: block)])
 }
 
 test "a limit that isn't whole blocks is projected as the blocks that each item can use" {
@@ -142,10 +123,15 @@ test "so is a declared size, which is held to the limit in real bytes" {
 }
 
 test "so is a cap, which is checked in real bytes" {
-  append = append_type(100)
+  append = append_chunks_type(100, block)
   expect append.projection.cost == 343us
-  expect append.projection_of(Append { chunks: List.filled(8, zeros(100)) }).cost == 343us
-  expect append.projection_of(Append { chunks: [zeros(101)] }) fails OverCap { cap: 100, .. }
+  expect append.projection_of(AppendChunks { key: "k", chunks: List.filled(8, zeros(100)) }).cost
+    == 343us
+  expect append.projection_of(AppendChunks { key: "k", chunks: [zeros(101)] }) fails OverCap {
+    cap: 100,
+    ..,
+  }
+
   expect append.projection_from_declared_sizes([
     Declared { field: "chunks[]", size: 101 },
   ]) fails :over_cap("chunks[]", 100)
@@ -154,15 +140,17 @@ test "so is a cap, which is checked in real bytes" {
 data Nothing { values: List<Small> where it.size <= 0 }
 
 test "a worst case is only refused if its blocks are too large to count" {
-  expect register<Put>(0s, [blocks("payload", 1 << 56)]).projection.cost == 2ms * (1 << 36)
+  expect register<Put>(0s, [free("key"), bytes("payload", block_size: 1 << 56)]).projection.cost
+    == 2ms * (1 << 36)
   expect register<Put>(0s, [
-    blocks("payload", each((1 << 56) + 1, Int.max_value())),
+    free("key"),
+    bytes("payload", block_size: each((1 << 56) + 1, Int.max_value())),
   ]) fails Refusal { problem: :too_large, .. }
-  expect register<Batch>(0s, [free("values"), blocks("values[]", 1 << 56)]) fails Refusal {
-    problem: :too_large,
-    ..,
-  }
+  expect register<Batch>(0s, [
+    free("values"),
+    bytes("values[]", block_size: 1 << 56),
+  ]) fails Refusal { problem: :too_large, .. }
 
-  nothing = register<Nothing>(0s, [free("values"), blocks("values[]", Int.max_value())])
+  nothing = register<Nothing>(0s, [free("values"), bytes("values[]", block_size: Int.max_value())])
   expect nothing.projection_of(Nothing { values: [] }).cost == 0s and nothing.projection.cost == 0s
 }

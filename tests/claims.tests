@@ -54,9 +54,9 @@ unique type Once { pub readonly a: u8 where it <= 10 }
 
 expect cost<Once>(charged) == 10us
 
-unique type Put { pub readonly payload: commands.Blob }
+unique type UniquePut { pub readonly payload: commands.Blob }
 
-expect cost<Put>([admission.per_byte("payload", 2ms, divided_by: commands.mib)]) == 8ms
+expect cost<UniquePut>([commands.bytes("payload")]) == 8ms
 
 type Wide { pub readonly a: Int }
 

@@ -3,7 +3,7 @@ import ./commands { MultiGet, Put, Scan, mib, multi_get_type, put_type, scan_typ
 
 test "the largest command costs exactly its projection" {
   key = "k".repeat(256)
-  expect put_type().cost_of(Put { key, value: List.filled(4 * mib, u8(7)) }) == 8200us
+  expect put_type().cost_of(Put { key, payload: List.filled(4 * mib, u8(7)) }) == 8200us
   expect multi_get_type().cost_of(MultiGet { keys: List.filled(500, commands.Key(key)) }) == 5228us
   expect scan_type().cost_of(Scan { start: key, max_rows: 10_000, is_reversed: true }) == 41ms
 }

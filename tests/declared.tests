@@ -2,8 +2,9 @@ import admission {
   BadDeclaration, CommandType, CostsMore, Declared, Gate, Late, NotOutstanding, Projection, Share,
   free, per_byte, per_item,
 }
-import ./commands { mib }
-import ./storage { Put, append_type, put_many_type, put_type, scan_type, write_type, zeros }
+import ./commands {
+  Put, append_chunks_type, mib, open_scan_type, put_many_type, put_type, write_type, zeros,
+}
 
 fn declare<Command>(command_type: CommandType<Command>, sizes: [(Text, Size)]) -> Projection {
   command_type.projection_from_declared_sizes(sizes.map(((field, size)) => Declared {
@@ -24,7 +25,7 @@ test "a size that's left out stays at its limit or cap" {
   expect declare(put_many_type(), [("payloads", 0)]).heaviest is none
   expect declare(put_many_type(), [("payloads", 500)]).cost == 4_005_200us
   expect declare(put_many_type(), []).cost == 4_005_200us
-  expect declare(append_type(), [("chunks", 3), ("key", 256)]).cost == 6230us
+  expect declare(append_chunks_type(), [("chunks", 3), ("key", 256)]).cost == 6230us
 }
 
 test "a variant's other cases stay at their limits" {
@@ -40,9 +41,9 @@ test "each kind of fault is refused with its name" {
   expect declare(batch, [("payloads", 501)]) fails :over_limit("payloads", 500)
   expect declare(batch, [("payload", 1)]) fails :unknown_field("payload")
   expect declare(batch, [("payloads", 1), ("payloads", 1)]) fails :repeated("payloads")
-  expect declare(append_type(), [("key", 257)]) fails :over_cap("key", 256)
+  expect declare(append_chunks_type(), [("key", 257)]) fails :over_cap("key", 256)
   expect declare(put_type(), [("key", 257)]) fails :over_limit("key", 256)
-  expect declare(scan_type(), [("rows", 1 << 56)]) fails :over_cap("rows", 1000)
+  expect declare(open_scan_type(), [("rows", 1 << 56)]) fails :over_cap("rows", 1000)
 }
 
 test "an item's size is held to its limit even if no items are declared" {

@@ -11,7 +11,7 @@ test "a command waits behind the work that's queued, until that finishes" {
     completion: 57_400us,
     bound: 50ms,
     cost: 8200us,
-    heaviest: Share { field: "value", cost: 8ms },
+    heaviest: Share { field: "payload", cost: 8ms },
   })
 
   expect gate.queued == 49_200us and gate.projected_cost("second put") is none

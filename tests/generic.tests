@@ -1,8 +1,7 @@
 // An importer's generic code can register a type of its own that holds any measured type.
 
-import admission { CommandType, Measured, Rate, Refusal, Share, free, per_byte, register }
-import ./commands { mib }
-import ./storage { Put }
+import admission { CommandType, Measured, Rate, Refusal, Share, free, register }
+import ./commands { Put, bytes }
 
 data Envelope<T> { body: T }
 
@@ -11,7 +10,7 @@ fn register_envelope<T: Measured>(rates: [Rate]) -> CommandType<Envelope<T>> {
 }
 
 test "an envelope is projected as it is when it's registered directly" {
-  rates = [free("body.key"), per_byte("body.payload", 2ms, divided_by: mib)]
+  rates = [free("body.key"), bytes("body.payload")]
   for envelopes in [register_envelope<Put>(rates), register<Envelope<Put>>(200us, rates)] {
     expect envelopes.projection.command == "Envelope" and envelopes.projection.cost == 8200us
     expect envelopes.projection.heaviest == Share { field: "body", cost: 8ms }
@@ -21,12 +20,9 @@ test "an envelope is projected as it is when it's registered directly" {
 type Read { pub readonly length: u32 }
 
 test "an envelope is refused for what it holds" {
-  expect register_envelope<Text>([per_byte("body", 2ms, divided_by: mib)]) fails Refusal {
-    problem: :unbounded("body"),
-    ..,
-  }
+  expect register_envelope<Text>([bytes("body")]) fails Refusal { problem: :unbounded("body"), .. }
 
-  expect register_envelope<Read>([per_byte("body.length", 2ms, divided_by: mib)]) fails Refusal {
+  expect register_envelope<Read>([bytes("body.length")]) fails Refusal {
     problem: :may_be_claimed("body.length"),
     ..,
   }

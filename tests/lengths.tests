@@ -1,9 +1,9 @@
 // The ways of declaring how much a read asks for.
 
-import admission { Cap, Measured, Rate, Refusal, free, per_byte, per_item }
-import ./commands { mib }
+import admission { Cap, Measured, Rate, Refusal, free, per_item }
+import ./commands { bytes, mib }
 
-const charged = [free("offset"), per_byte("length", 2ms, divided_by: mib)]
+const charged = [free("offset"), bytes("length")]
 const uncharged = [free("offset"), free("length")]
 const length_cap = Cap { field: "length", limit: mib }
 
@@ -47,7 +47,7 @@ data Gather { lengths: List<Size> where it.size <= 8 }
 
 test "a Size in a list needs a limit too" {
   each_item = per_item("lengths", 10us)
-  rates = [each_item, per_byte("lengths[]", 2ms, divided_by: mib)]
+  rates = [each_item, bytes("lengths[]")]
   expect cost<Gather>(rates) fails Refusal { problem: :unbounded("lengths[]"), .. }
   expect cost<Gather>(rates, [Cap { field: "lengths[]", limit: mib }]) == 16_280us
   expect cost<Gather>([each_item]) fails Refusal { problem: :missing_rate("lengths[]"), .. }
@@ -88,11 +88,11 @@ test "a free integer's condition needn't be read" {
 }
 
 data JoinedScan { rows: Int, bytes: Int } where rows <= 1000 and bytes <= mib
-data Scan { rows: Int, bytes: Int } where rows <= 1000, bytes <= mib
+data CommaScan { rows: Int, bytes: Int } where rows <= 1000, bytes <= mib
 
 test "a record's limits are read if a comma is between them" {
-  rates = [per_item("rows", 4us), per_byte("bytes", 2ms, divided_by: mib)]
-  scan = admission.register<Scan>(1ms, rates).projection
+  rates = [per_item("rows", 4us), bytes("bytes")]
+  scan = admission.register<CommaScan>(1ms, rates).projection
   expect scan.cost == 7ms and scan.heaviest == admission.Share { field: "rows", cost: 4ms }
   expect refusal<JoinedScan>(rates).contains(": rows has a condition that couldn't be read")
 }
@@ -132,7 +132,7 @@ data Mapped { map: Bool, bytes: u32 }
 data MappedRead { region: Mapped? } where (region.map(found => found.bytes) else 0) <= mib
 
 fn is_unreadable<Command: Measured>(field: Str, other_rates: [Rate] = []) -> Bool {
-  refusal<Command>(other_rates + [per_byte(field, 2ms, divided_by: mib)])
+  refusal<Command>(other_rates + [bytes(field)])
     .contains(": {field} has a condition that couldn't be read")
 }
 

@@ -1,9 +1,8 @@
 import admission { Cap, Gate, Late, OverCap, Share, free, per_byte, per_item }
-import ./commands { mib }
-import ./storage { Append, Put, PutMany, Scan, Write, zeros }
+import ./commands { AppendChunks, OpenScan, Put, PutMany, Write, mib, zeros }
 
 test "a gate holds as many small commands as fit" {
-  put = storage.put_type()
+  put = commands.put_type()
   projection = put.projection_of(Put { key: "k", payload: zeros(4096) })
   expect projection.command == "Put" and projection.cost == 208us
   expect projection.heaviest == Share { field: "payload", cost: 8us }
@@ -15,19 +14,19 @@ test "a gate holds as many small commands as fit" {
 }
 
 test "a command has no heaviest field if none costs anything" {
-  projection = storage.put_type().projection_of(Put { key: "k", payload: [] })
+  projection = commands.put_type().projection_of(Put { key: "k", payload: [] })
   expect projection.cost == 200us and projection.heaviest is none
 }
 
 test "a collection's share is its items and what's in them" {
   batch = PutMany { payloads: List.filled(20, commands.Blob(zeros(4096))) }
-  projection = storage.put_many_type().projection_of(batch)
+  projection = commands.put_many_type().projection_of(batch)
   expect projection.cost == 557us
   expect projection.heaviest == Share { field: "payloads", cost: 357us }
 }
 
 test "a rejection names the command's heaviest field, and not its type's" {
-  write = storage.write_type()
+  write = commands.write_type()
   expect write.projection.heaviest?.field == "journal"
 
   var gate = Gate<Int>.new(8ms)
@@ -41,18 +40,18 @@ test "a rejection names the command's heaviest field, and not its type's" {
 
 test "the first field wins a tie" {
   tied = Write { op: :put(zeros(2 * mib)), journal: zeros(2 * mib) }
-  projection = storage.write_type().projection_of(tied)
+  projection = commands.write_type().projection_of(tied)
   expect projection.cost == 8200us and projection.heaviest == Share { field: "op", cost: 4ms }
 }
 
 test "a cap inside a collection is for each item, and not for their sum" {
-  append = storage.append_type()
-  expect append.projection_of(Append { key: "k", chunks: List.filled(3, zeros(mib)) }).cost
+  append = commands.append_chunks_type()
+  expect append.projection_of(AppendChunks { key: "k", chunks: List.filled(3, zeros(mib)) }).cost
     == 6230us
 
-  uneven = Append { key: "k", chunks: [[], zeros(mib + 1)] }
+  uneven = AppendChunks { key: "k", chunks: [[], zeros(mib + 1)] }
   expect append.projection_of(uneven) fails OverCap {
-    command: "Append",
+    command: "AppendChunks",
     field: "chunks[]",
     cap: 1_048_576,
   }
@@ -61,18 +60,18 @@ test "a cap inside a collection is for each item, and not for their sum" {
 }
 
 test "a free size's cap is enforced, and the type's first size that's over is named" {
-  append = storage.append_type()
-  expect append.projection_of(Append { key: "k".repeat(256), chunks: [] }).cost == 200us
+  append = commands.append_chunks_type()
+  expect append.projection_of(AppendChunks { key: "k".repeat(256), chunks: [] }).cost == 200us
 
-  long = Append { key: "k".repeat(257), chunks: each([], [zeros(mib + 1)]) }
+  long = AppendChunks { key: "k".repeat(257), chunks: each([], [zeros(mib + 1)]) }
   expect append.projection_of(long) fails OverCap { field: "key", cap: 256, .. }
 }
 
 test "an integer's cap is enforced, however far over it is" {
-  scan = storage.scan_type()
-  expect scan.projection_of(Scan { rows: 1000 }).cost == 1200us
-  expect scan.projection_of(Scan { rows: -1 }).cost == 200us
-  expect scan.projection_of(Scan { rows: each(1001, 1 << 60) }) fails OverCap {
+  scan = commands.open_scan_type()
+  expect scan.projection_of(OpenScan { rows: 1000 }).cost == 1200us
+  expect scan.projection_of(OpenScan { rows: -1 }).cost == 200us
+  expect scan.projection_of(OpenScan { rows: each(1001, 1 << 60) }) fails OverCap {
     field: "rows",
     cap: 1000,
     ..,

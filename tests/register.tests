@@ -1,5 +1,5 @@
 import admission { Measured, Problem, Rate, Refusal, Share, free, per_byte, per_item, register }
-import ./commands { Blob, Key, MultiGet, Ping, Put, Scan, mib }
+import ./commands { Append, Key, MultiGet, OpenScan, Ping, Put, PutMany, Scan, bytes, mib }
 
 fn problem<Command: Measured>(rates: [Rate]) -> Problem? {
   _ = register<Command>(1ms, rates) catch refusal { return refusal.problem }
@@ -39,10 +39,8 @@ test "the field that's declared first wins a tie, whatever the order of the rate
   expect register<Tied>(0s, rates).projection.heaviest == Share { field: "zebra", cost: 255us }
 }
 
-data Append { payload: List<u8> }
 data LongKeys { keys: List<Text> where it.size <= 500 }
 data Nested { appends: List<Append> where it.size <= 2 }
-data Counted { rows: Int }
 data Chain { next: Chain? }
 
 test "a field with no upper limit is refused, whatever its rate" {
@@ -55,16 +53,16 @@ test "a field with no upper limit is refused, whatever its rate" {
 }
 
 test "a number needs a limit only if it's charged for" {
-  expect problem<Counted>([per_item("rows", 1us)]) == :unbounded("rows")
-  expect problem<Counted>([free("rows")]) is none
+  expect problem<OpenScan>([per_item("rows", 1us)]) == :unbounded("rows")
+  expect problem<OpenScan>([free("rows")]) is none
 }
 
 test "a slip in the rates is refused, and doesn't make a field free" {
   key = free("key")
-  expect problem<Put>([key]) == :missing_rate("value")
-  expect problem<Put>([key, per_byte("vaule", 1us)]) == :unknown_field("vaule")
-  expect problem<Put>([key, free("value"), per_byte("value", 1us)]) == :repeated("value")
-  expect problem<Put>([key, per_item("value", 1us)]) == :wrong_unit("value")
+  expect problem<Put>([key]) == :missing_rate("payload")
+  expect problem<Put>([key, per_byte("paylode", 1us)]) == :unknown_field("paylode")
+  expect problem<Put>([key, free("payload"), per_byte("payload", 1us)]) == :repeated("payload")
+  expect problem<Put>([key, per_item("payload", 1us)]) == :wrong_unit("payload")
   expect problem<MultiGet>([per_byte("keys", 1us)]) == :wrong_unit("keys")
   expect problem<MultiGet>([per_byte("keys[]", 1us)]) == :missing_rate("keys")
   expect problem<MultiGet>([per_item("keys", 1us)]) == :missing_rate("keys[]")
@@ -72,15 +70,13 @@ test "a slip in the rates is refused, and doesn't make a field free" {
   expect problem<Scan>([free("start"), free("is_reversed")]) == :unknown_field("is_reversed")
 }
 
-data PutMany { payloads: List<Blob> where it.size <= 500 }
-
 test "a forgotten rate for a list's items doesn't make them free" {
   each_item = per_item("payloads", 10us)
   expect problem<PutMany>([each_item]) == :missing_rate("payloads[]")
   expect "{Refusal { command: "PutMany", problem: :missing_rate("payloads[]") }}"
     == "PutMany can't be registered: payloads[] has no rate, and isn't marked as free"
 
-  each_byte = per_byte("payloads[]", 2ms, divided_by: mib)
+  each_byte = bytes("payloads[]")
   expect register<PutMany>(200us, [each_item, each_byte]).projection.cost == 4_005_200us
   expect register<PutMany>(200us, [each_item, free("payloads[]")]).projection.cost == 5200us
 }

@@ -1,10 +1,5 @@
 import admission { Gate, Rate, Refusal, Share, free, per_byte, per_item, register }
-import ./commands { Blob, mib }
-
-fn bytes(field: Str, time: admission.Time = 2ms) -> Rate { per_byte(field, time, divided_by: mib) }
-
-type Op = put(Blob) | append(Blob) | patch(Blob)
-data Write { op: Op, journal: List<u8> where it.size <= 6 * mib }
+import ./commands { Blob, Op, Write, bytes, mib }
 
 fn op_rates(field: Str) -> List<Rate> {
   ["put", "append", "patch"].map(case => bytes("{field}.{case}.0"))
@@ -55,8 +50,8 @@ test "each item of a collection counts as the dearest case, whose values add up"
   expect 200_300us <= batch_cost(5ms) <= 200_303us
 }
 
-type Key = Text where it.size <= 16
-type Touch = read(Key) | drop(Key)
+type ShortKey = Text where it.size <= 16
+type Touch = read(ShortKey) | drop(ShortKey)
 data Touches { all: List<Touch> where it.size <= 2 }
 
 test "a mix of cases can round up more than one case does" {
@@ -65,7 +60,7 @@ test "a mix of cases can round up more than one case does" {
   expect 202us <= touches.projection.cost <= 203us
 }
 
-type Log = line(Key) | flush
+type Log = line(ShortKey) | flush
 data Logs { all: List<Log> where it.size <= 2 }
 data NoTouches { all: List<Touch> where it.size <= 0 }
 

@@ -2,8 +2,7 @@ import admission {
   Cap, Measured, Price, Problem, Rate, Refusal, free, per_byte, per_item, register,
   register_with_assumed_caps,
 }
-import ./commands { mib }
-import ./storage { Put, PutMany }
+import ./commands { Append, OpenScan, Put, PutMany, bytes, mib }
 
 fn problem<Command: Measured>(rates: [Rate]) -> Problem? {
   _ = register<Command>(200us, rates) catch refusal { return refusal.problem }
@@ -16,7 +15,7 @@ test "a time that's divided down to zero doesn't make the payload free" {
 }
 
 test "a rate of zero is refused by the item too, or if it's built by hand" {
-  each_byte = per_byte("payloads[]", 2ms, divided_by: mib)
+  each_byte = bytes("payloads[]")
   expect problem<PutMany>([per_item("payloads", 0s), each_byte]) == :zero_rate("payloads")
 
   by_hand = Rate { field: "payloads[]", basis: :per_byte(Price { time: 0s, divided_by: mib }) }
@@ -26,8 +25,6 @@ test "a rate of zero is refused by the item too, or if it's built by hand" {
 test "the first rate of zero in the type's order is named" {
   expect problem<Put>([per_byte("payload", 0s), per_byte("key", 0s)]) == :zero_rate("key")
 }
-
-data Append { payload: List<u8> }
 
 test "a rate of zero is refused for a size that has an assumed cap" {
   cap = Cap { field: "payload", limit: mib }
@@ -42,7 +39,6 @@ expect "{Refusal { command: "Put", problem: :zero_rate("payload") }}"
     + " the time, give the divisor separately, as in `divided_by: 1 << 20`, since times are whole"
     + " microseconds"
 
-data Counted { rows: Int }
 data Odd { rows: u32 where it % 2 == 1 }
 type Claimable { pub readonly rows: u32 }
 data Vast { key: Text where it.size <= 256, blob: List<u8> where it.size <= 1 << 55 }
@@ -55,7 +51,7 @@ test "any other problem comes before a rate of zero" {
   expect problem<Put>([key, per_item("payload", 0s)]) == :wrong_unit("payload")
   expect problem<Vast>([key, per_byte("blob", 1h)]) == :too_large
   expect problem<Vast>([key, per_byte("blob", 0s, block_size: 1 << 57)]) == :too_large
-  expect problem<Counted>([per_item("rows", 0s)]) == :unbounded("rows")
+  expect problem<OpenScan>([per_item("rows", 0s)]) == :unbounded("rows")
   expect problem<Odd>([per_item("rows", 0s)]) == :unreadable("rows")
   expect problem<Claimable>([per_item("rows", 0s)]) == :may_be_claimed("rows")
   expect register_with_assumed_caps<Put>(
@@ -72,5 +68,5 @@ fn put_cost(fixed: admission.Time, payload: Rate) -> Duration {
 test "a tiny rate, a free size and a fixed cost of zero are all accepted" {
   expect put_cost(200us, per_byte("payload", 1us, divided_by: mib)) == 204us
   expect put_cost(200us, free("payload")) == 200us
-  expect put_cost(0s, per_byte("payload", 2ms, divided_by: mib)) == 8ms
+  expect put_cost(0s, bytes("payload")) == 8ms
 }
