@@ -1,16 +1,12 @@
-import admission { Cap, Problem, free, per_byte, per_item, register_with_assumed_caps }
+import admission { Cap, free, per_byte, per_item, register_with_assumed_caps }
 import ./commands { Key }
+import ./outcomes { problem }
 
 data Import { table: Key, rows: List<Text> }
 
 const rates = [free("table"), per_item("rows", 10us), per_byte("rows[]", 1us)]
 const rows_cap = Cap { field: "rows", limit: 100 }
 const row_cap = Cap { field: "rows[]", limit: 20 }
-
-fn problem(caps: [Cap]) -> Problem? {
-  _ = register_with_assumed_caps<Import>(0s, rates, caps) catch refusal { return refusal.problem }
-  none
-}
 
 test "a cap stands in for a missing limit, and `cost_of` doesn't enforce it" {
   imports = register_with_assumed_caps<Import>(0s, rates, [rows_cap, row_cap])
@@ -19,17 +15,19 @@ test "a cap stands in for a missing limit, and `cost_of` doesn't enforce it" {
 }
 
 test "a field with neither a limit nor a cap is still refused" {
-  expect problem([]) == :unbounded("rows")
-  expect problem([rows_cap]) == :unbounded("rows[]")
+  expect problem<Import>(rates, []) == :unbounded("rows")
+  expect problem<Import>(rates, [rows_cap]) == :unbounded("rows[]")
 }
 
 test "a cap can't replace a declared limit" {
-  expect problem([rows_cap, row_cap, Cap { field: "table", limit: 1 }]) == :needless_cap("table")
+  expect problem<Import>(rates, [rows_cap, row_cap, Cap { field: "table", limit: 1 }])
+    == :needless_cap("table")
 }
 
 test "a slip in the caps is refused" {
-  expect problem([rows_cap, row_cap, Cap { field: "row", limit: 1 }]) == :unknown_field("row")
-  expect problem([rows_cap, row_cap, rows_cap]) == :repeated("rows")
+  expect problem<Import>(rates, [rows_cap, row_cap, Cap { field: "row", limit: 1 }])
+    == :unknown_field("row")
+  expect problem<Import>(rates, [rows_cap, row_cap, rows_cap]) == :repeated("rows")
 }
 
 data Scans { rows: List<u64> where it.size <= 2 }

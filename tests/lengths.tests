@@ -2,31 +2,24 @@
 
 import admission { Cap, Measured, Rate, Refusal, free, per_item }
 import ./commands { bytes, mib }
+import ./outcomes { cost }
 
 const charged = [free("offset"), bytes("length")]
 const uncharged = [free("offset"), free("length")]
 const length_cap = Cap { field: "length", limit: mib }
 
-fn cost<Command: Measured>(rates: [Rate], caps: [Cap] = []) -> Duration {
-  if caps.is_empty() {
-    return admission.register<Command>(200us, rates).projection.cost
-  }
-
-  admission.register_with_assumed_caps<Command>(200us, rates, caps).projection.cost
-}
-
 data Read { offset: u64, length: Size }
 data LimitedRead { offset: u64, length: Size where it <= mib }
 
 test "a Size with no limit is refused, unless it's free or has a cap" {
-  expect cost<Read>(charged) fails Refusal { command: "Read", problem: :unbounded("length") }
-  expect cost<Read>(uncharged) == 200us
-  expect cost<Read>(charged, [length_cap]) == 2200us
+  expect cost<Read>(200us, charged) fails Refusal { command: "Read", problem: :unbounded("length") }
+  expect cost<Read>(200us, uncharged) == 200us
+  expect cost<Read>(200us, charged, [length_cap]) == 2200us
 }
 
 test "a Size with a limit can't be given a cap" {
-  expect cost<LimitedRead>(charged) == 2200us
-  expect cost<LimitedRead>(charged, [length_cap]) fails Refusal {
+  expect cost<LimitedRead>(200us, charged) == 2200us
+  expect cost<LimitedRead>(200us, charged, [length_cap]) fails Refusal {
     problem: :needless_cap("length"),
     ..,
   }
@@ -38,9 +31,9 @@ data LimitedSafeScan { rows: SafeInt where it <= 1000 }
 test "a SafeInt's own range is no limit" {
   each_row = [per_item("rows", 1us)]
   expect refusal<SafeScan>(each_row) == "SafeScan can't be registered: rows has no upper limit"
-  expect cost<SafeScan>(each_row, [Cap { field: "rows", limit: 1000 }]) == 1200us
-  expect cost<LimitedSafeScan>(each_row) == 1200us
-  expect cost<SafeScan>([free("rows")]) == 200us
+  expect cost<SafeScan>(200us, each_row, [Cap { field: "rows", limit: 1000 }]) == 1200us
+  expect cost<LimitedSafeScan>(200us, each_row) == 1200us
+  expect cost<SafeScan>(200us, [free("rows")]) == 200us
 }
 
 data Gather { lengths: List<Size> where it.size <= 8 }
@@ -48,14 +41,14 @@ data Gather { lengths: List<Size> where it.size <= 8 }
 test "a Size in a list needs a limit too" {
   each_item = per_item("lengths", 10us)
   rates = [each_item, bytes("lengths[]")]
-  expect cost<Gather>(rates) fails Refusal { problem: :unbounded("lengths[]"), .. }
-  expect cost<Gather>(rates, [Cap { field: "lengths[]", limit: mib }]) == 16_280us
-  expect cost<Gather>([each_item]) fails Refusal { problem: :missing_rate("lengths[]"), .. }
-  expect cost<Gather>([each_item, free("lengths[]")]) == 280us
+  expect cost<Gather>(200us, rates) fails Refusal { problem: :unbounded("lengths[]"), .. }
+  expect cost<Gather>(200us, rates, [Cap { field: "lengths[]", limit: mib }]) == 16_280us
+  expect cost<Gather>(200us, [each_item]) fails Refusal { problem: :missing_rate("lengths[]"), .. }
+  expect cost<Gather>(200us, [each_item, free("lengths[]")]) == 280us
 }
 
-fn refusal<Command: Measured>(rates: [Rate], caps: [Cap] = []) -> Text {
-  registered = cost<Command>(rates, caps) catch refused { return "{refused}" }
+fn refusal<Command: Measured>(rates: [Rate]) -> Text {
+  registered = cost<Command>(200us, rates) catch refused { return "{refused}" }
   "it projects {registered}"
 }
 
@@ -77,14 +70,21 @@ test "a limit that's joined to another test is refused as unreadable" {
 
 test "a cap can't hide a limit that couldn't be read" {
   low_cap = Cap { field: "length", limit: 4096 }
-  expect cost<IntBlockRead>(charged, [low_cap]) fails Refusal { problem: :unreadable("length"), .. }
-  expect cost<BlockRead>(charged, [low_cap]) fails Refusal { problem: :needless_cap("length"), .. }
+  expect cost<IntBlockRead>(200us, charged, [low_cap]) fails Refusal {
+    problem: :unreadable("length"),
+    ..,
+  }
+
+  expect cost<BlockRead>(200us, charged, [low_cap]) fails Refusal {
+    problem: :needless_cap("length"),
+    ..,
+  }
 }
 
 test "a free integer's condition needn't be read" {
-  expect cost<BlockRead>(uncharged) == 200us
-  expect cost<IntBlockRead>(uncharged) == 200us
-  expect cost<SizeBlockRead>(uncharged) == 200us
+  expect cost<BlockRead>(200us, uncharged) == 200us
+  expect cost<IntBlockRead>(200us, uncharged) == 200us
+  expect cost<SizeBlockRead>(200us, uncharged) == 200us
 }
 
 data JoinedScan { rows: Int, bytes: Int } where rows <= 1000 and bytes <= mib
@@ -101,8 +101,8 @@ type Length = u32 where it <= mib, it % 4096 == 0
 data WholeBlocks { offset: u64, length: Length }
 data ShortRead { offset: u64, length: u16 }
 
-expect cost<WholeBlocks>(charged) == 2200us
-expect cost<ShortRead>(charged) == 325us
+expect cost<WholeBlocks>(200us, charged) == 2200us
+expect cost<ShortRead>(200us, charged) == 325us
 
 data ReadOf<Number> { offset: u64, length: Number }
 
@@ -112,11 +112,11 @@ type AnySectors = u16 where it <= 65535, it % 512 == 0
 type Roomy = u16 where it <= mib
 
 test "a limit that's above the width doesn't excuse one that can't be read" {
-  expect cost<ReadOf<Excused>>(charged) fails Refusal { problem: :unreadable("length"), .. }
-  expect cost<ReadOf<Excused>>(uncharged) == 200us
-  expect cost<ReadOf<Sectors>>(charged) == 208us
-  expect cost<ReadOf<AnySectors>>(charged) == 325us
-  expect cost<ReadOf<Roomy>>(charged) == 325us
+  expect cost<ReadOf<Excused>>(200us, charged) fails Refusal { problem: :unreadable("length"), .. }
+  expect cost<ReadOf<Excused>>(200us, uncharged) == 200us
+  expect cost<ReadOf<Sectors>>(200us, charged) == 208us
+  expect cost<ReadOf<AnySectors>>(200us, charged) == 325us
+  expect cost<ReadOf<Roomy>>(200us, charged) == 325us
 }
 
 data Span { length: u32, padding: u32 }

@@ -95,17 +95,18 @@ fn allowance(body: Body) -> Duration? {
   }
 }
 
-fn cost(command_type: CommandType<Request>, body: Body?, side: Side?) -> Duration {
+fn request_cost(command_type: CommandType<Request>, body: Body?, side: Side?) -> Duration {
   command_type.cost_of(Request { body, side }) else panic("a cost can be counted")
 }
 
 test "a projection covers every mix, and is the dearest case's cost" (prices: [DrawnPrice; 17]) {
   requests = request_type(prices, has_blocks: each(false, true))
-  side_share = max(cost(requests, none, full_sides[0]), cost(requests, none, full_sides[1]))
+  side_share =
+    max(request_cost(requests, none, full_sides[0]), request_cost(requests, none, full_sides[1]))
   body_share = requests.projection.cost - side_share
   var ceiling = 0s
   for body in full_bodies() {
-    body_cost = cost(requests, body, none)
+    body_cost = request_cost(requests, body, none)
     expect body_cost <= body_share
     if allowance(body) is some(extra) { ceiling = max(ceiling, body_cost + extra) }
   }
@@ -120,12 +121,12 @@ test "a projection covers every mix, and is the dearest case's cost" (prices: [D
 
 test "no command costs more than its projection" (prices: [DrawnPrice; 17], request: Request) {
   requests = request_type(prices, has_blocks: each(false, true))
-  expect cost(requests, request.body, request.side) <= requests.projection.cost
+  expect request_cost(requests, request.body, request.side) <= requests.projection.cost
 }
 
 test "any mix's own projection is its cost" (prices: [DrawnPrice; 17], request: Request) {
   requests = request_type(prices, has_blocks: each(false, true))
-  expect requests.projection_of(request).cost == cost(requests, request.body, request.side)
+  expect requests.projection_of(request).cost == request_cost(requests, request.body, request.side)
 }
 
 // Every size that a value has, by hand. A name is listed once for each item that has it.
@@ -184,7 +185,7 @@ test "a projection from sizes that a command keeps to is between its cost and it
     if not is_left_out[at] { some_sizes.push(entry) }
   }
 
-  expect cost(requests, request.body, request.side)
+  expect request_cost(requests, request.body, request.side)
     <= requests.projection_from_declared_sizes(every_size).cost
     <= requests.projection_from_declared_sizes(some_sizes).cost
     <= requests.projection.cost

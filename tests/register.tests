@@ -1,10 +1,6 @@
-import admission { Measured, Problem, Rate, Refusal, Share, free, per_byte, per_item, register }
+import admission { Problem, Refusal, Share, free, per_byte, per_item, register }
 import ./commands { Append, Key, MultiGet, OpenScan, Ping, Put, PutMany, Scan, bytes, mib }
-
-fn problem<Command: Measured>(rates: [Rate]) -> Problem? {
-  _ = register<Command>(1ms, rates) catch refusal { return refusal.problem }
-  none
-}
+import ./outcomes { problem }
 
 test "a projection is the fixed cost plus each rate at its field's limit" {
   expect commands.put_type().projection.command == "Put"

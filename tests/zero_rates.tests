@@ -1,13 +1,6 @@
-import admission {
-  Cap, Measured, Price, Problem, Rate, Refusal, free, per_byte, per_item, register,
-  register_with_assumed_caps,
-}
+import admission { Cap, Price, Rate, Refusal, free, per_byte, per_item, register_with_assumed_caps }
 import ./commands { Append, OpenScan, Put, PutMany, bytes, mib }
-
-fn problem<Command: Measured>(rates: [Rate]) -> Problem? {
-  _ = register<Command>(200us, rates) catch refusal { return refusal.problem }
-  none
-}
+import ./outcomes { cost, problem }
 
 test "a time that's divided down to zero doesn't make the payload free" {
   slip = per_byte("payload", 2ms / mib, block_size: each(1, 4096))
@@ -54,19 +47,12 @@ test "any other problem comes before a rate of zero" {
   expect problem<OpenScan>([per_item("rows", 0s)]) == :unbounded("rows")
   expect problem<Odd>([per_item("rows", 0s)]) == :unreadable("rows")
   expect problem<Claimable>([per_item("rows", 0s)]) == :may_be_claimed("rows")
-  expect register_with_assumed_caps<Put>(
-    0s,
-    [key, free("payload")],
-    [Cap { field: "key", limit: 1 }],
-  ) fails Refusal { problem: :needless_cap("key"), .. }
-}
-
-fn put_cost(fixed: admission.Time, payload: Rate) -> Duration {
-  register<Put>(fixed, [free("key"), payload]).projection.cost
+  expect problem<Put>([key, free("payload")], [Cap { field: "key", limit: 1 }])
+    == :needless_cap("key")
 }
 
 test "a tiny rate, a free size and a fixed cost of zero are all accepted" {
-  expect put_cost(200us, per_byte("payload", 1us, divided_by: mib)) == 204us
-  expect put_cost(200us, free("payload")) == 200us
-  expect put_cost(0s, bytes("payload")) == 8ms
+  expect cost<Put>(200us, [free("key"), per_byte("payload", 1us, divided_by: mib)]) == 204us
+  expect cost<Put>(200us, [free("key"), free("payload")]) == 200us
+  expect cost<Put>(0s, [free("key"), bytes("payload")]) == 8ms
 }
