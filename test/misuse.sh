@@ -95,4 +95,9 @@ refused unknown-member '_ = admission.per_item("payload", 1us, block_size: 4096)
 # A command has to be a record, or a rejection would have no field to name.
 refused refused '_ = register<Text>(0s, [])'
 
+# A refined record doesn't count as one.
+refused refused '_ = register<SmallPut>(0s, [per_byte("payload", 1us)])' \
+  'type SmallPut = Put where it.payload.size <= 100'
+grep -qF 'A command type has to be a record.' log || { cat log; wrong=1; }
+
 exit $wrong
