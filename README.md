@@ -4,7 +4,7 @@ A Stet package that keeps a storage service's queue within its latency bound. Yo
 
 Add it to your project with `stet add PATH/TO/THIS/FOLDER storage/admission`.
 
-```stet
+```stet name=first
 import storage/admission { Gate, free, per_byte, register }
 
 const mib = 1 << 20
@@ -21,7 +21,7 @@ fn main() {
   gate.finish(1)
 }
 ```
-```
+```text name=first_output
 done within 8.2ms
 Put would finish in 16.4ms, past the bound of 10ms. It may take 8.2ms, and payload contributes most, with 8ms
 ```
@@ -45,7 +45,7 @@ The gate doesn't hold or run commands, so give `admit` and `lower` a projection 
 
 ## From header to finish
 A type's projection covers its largest command, so it turns away small ones that would fit. This service admits a command by the size in its header, lowers it to its own projection once the body has arrived, and finishes it when it has run.
-```stet
+```stet name=header
 import storage/admission { CommandType, Declared, Gate, free, per_byte, register }
 
 const mib = 1 << 20
@@ -114,7 +114,7 @@ fn main() {
   Console.print("all finished, with {gate.queued} queued")
 }
 ```
-```
+```text name=header_output
 #1 admitted, and done within 8.2ms
 #1 is ready to run, with 0.208ms queued
 #1 refused: a command with that id is still outstanding
@@ -130,7 +130,7 @@ If you already have the command, just admit it with `put.projection_of(command)`
 
 ## Sharing a gate among tasks
 A task that panics skips the rest of its code, even a `catch`, so a call of `finish` there isn't enough. The total never falls just because time passes, so that share would stay for good. Give `Admitted` a `cleanup` instead, which runs whether its task succeeds, fails, panics or is canceled:
-```stet
+```stet name=shared_gate
 import storage/admission {
   CostsMore, Gate, NotOutstanding, Projection, Rejection, Time, free, per_byte, register,
 }
@@ -198,7 +198,7 @@ fn main() {
   }
 }
 ```
-```
+```text name=shared_gate_output
 #1 admitted, and done within 8.2ms
 #1 didn't succeed: the work panicked
   0s queued
@@ -235,7 +235,7 @@ A variant is projected as its dearest case, at any depth, though every case need
 
 ## Whole blocks
 A disk writes whole blocks, so 100 bytes can take as long as 4 KiB. To charge for that, give a rate by the byte a `block_size`:
-```stet
+```stet name=blocks
 import storage/admission { per_byte, per_item, register }
 
 const mib = 1 << 20
@@ -254,7 +254,7 @@ fn main() {
   Console.print("500 values of 100 bytes take {put_many.projection_of(batch).cost}")
 }
 ```
-```
+```text name=blocks_output
 500 values of 100 bytes take 9.107ms
 ```
 A text, a collection of `u8` or an integer is rounded up to whole blocks, and charged for those bytes. An empty one still costs nothing, as does a negative integer. Inside a collection, each item is rounded up by itself, and then they're added up and priced together. `heaviest` goes by the rounded sizes.
@@ -265,7 +265,7 @@ Each rate has its own block size, which is 1 if you leave it out, and a rate by 
 
 ## Writing an integer's limit
 An integer's limit is read from a condition that only compares that integer with constants that are written out, such as `1 <= it <= 4 * mib`. Put any other test after a comma, and not after `and`. A field's own `where` takes just one condition, so a read of whole blocks needs a type:
-```stet
+```stet name=integer_limits
 type Length = u32 where it <= mib, it % 4096 == 0
 
 data Read { offset: u64, length: Length }
@@ -281,7 +281,7 @@ Any other integer of up to 32 bits that no such condition mentions is limited by
 
 ## Assumed caps
 If a field can't be given a limit, you can assume one:
-```stet
+```stet name=assumed_caps
 append = admission.register_with_assumed_caps<Append>(
   200us,
   [per_byte("payload", 2ms, divided_by: mib)],
@@ -289,7 +289,7 @@ append = admission.register_with_assumed_caps<Append>(
 )
 ```
 Only `projection_of` checks a command against its caps. It fails with an `OverCap` that names the size and its cap, even for a size that's free. Inside a collection, a cap is for each item. Otherwise the cap is taken on trust, so a command that's over it can cost more than its type's projection. To ban the call from your program, put this in its package.stet:
-```
+```text name=ban_caps
 limits src/main.stet
   nobody may use storage/admission.register_with_assumed_caps
 ```
@@ -302,7 +302,7 @@ The list is refused as `:unknown_field`, `:repeated`, `:over_limit` or `:over_ca
 The call takes about as long as registering does. That's under a microsecond for a Put, but some 20ms for a type with 1,000 sizes.
 
 Declared sizes are taken on trust, so a command that's over one can cost more than its projection. `lower` tells you when it does. You can ban the call with or without banning assumed caps:
-```
+```text name=ban_declared_sizes
 limits src/main.stet
   nobody may use storage/admission.CommandType.projection_from_declared_sizes
 ```

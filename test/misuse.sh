@@ -5,13 +5,7 @@
 
 set -euo pipefail
 
-package=$PWD
-project=$(mktemp -d)
-trap 'rm -r "$project"' EXIT
-cd "$project"
-mkdir src
-cp "$package/package.stet" .
-stet add "$package" storage/admission > /dev/null
+source test/support/importer.sh
 
 # Checks a program that has one more statement, and perhaps some more declarations.
 check_with() {

@@ -4,22 +4,17 @@
 
 set -euo pipefail
 
-package=$PWD
-project=$(mktemp -d)
-trap 'rm -r "$project"' EXIT
-cd "$project"
-mkdir src
-cp "$package/package.stet" .
-stet add "$package" storage/admission > /dev/null
+source test/support/importer.sh
 
 fail() {
   echo "$1"
   exit 1
 }
 
-# Prints README.md's nth block of code, counting from 1.
+# Prints the block of README.md whose opening fence ends with `name=` and this name.
 block() {
-  awk -v n="$1" '/^```/ { fences++; next } fences == 2 * n - 1' "$package/README.md"
+  echo "name=$1" >> used_blocks
+  awk -v name="name=$1" '/^```/ { is_wanted = $NF == name; next } is_wanted' "$package/README.md"
 }
 
 expect_output() {
@@ -27,34 +22,32 @@ expect_output() {
   diff -u - printed <<< "$1"
 }
 
-# Takes a block's number, and the file in demo/ that has the same program, with tests beside it.
+# Takes a block's name, and the file in demo/ that has the same program, with tests beside it.
 expect_demo() {
   block "$1" | sed 's|^import storage/admission|import admission|' | diff -u - "$package/demo/$2"
 }
 
-[[ -z $(block 13) ]] || fail "README.md has an example that this script doesn't run"
+block first > src/main.stet
+expect_output "$(block first_output)"
 
-block 1 > src/main.stet
-expect_output "$(block 2)"
+block header > src/main.stet
+expect_output "$(block header_output)"
+expect_demo header header.stet
 
-block 3 > src/main.stet
-expect_output "$(block 4)"
-expect_demo 3 header.stet
+block shared_gate > src/main.stet
+expect_output "$(block shared_gate_output)"
+expect_demo shared_gate shared_gate.stet
 
-block 5 > src/main.stet
-expect_output "$(block 6)"
-expect_demo 5 shared_gate.stet
-
-block 7 > src/main.stet
-expect_output "$(block 8)"
+block blocks > src/main.stet
+expect_output "$(block blocks_output)"
 
 # The other two are fragments, so they're given the first one's import and constant.
-preamble=$(block 1 | grep -E '^(import|const) ')
+preamble=$(block first | grep -E '^(import|const) ')
 
 cat > src/main.stet <<END
 $preamble
 
-$(block 9)
+$(block integer_limits)
 
 fn main() {
   read_type = register<Read>(0s, [free("offset"), per_byte("length", 2ms, divided_by: mib)])
@@ -70,7 +63,7 @@ $preamble
 data Append { payload: List<u8> }
 
 fn main() {
-$(block 10 | sed 's/^/  /')
+$(block assumed_caps | sed 's/^/  /')
   var gate = Gate<Int>.new(10ms)
   _ = gate.admit(1, append.projection)
   gate.lower(1, append.projection_of(Append { payload: [1] }))
@@ -97,8 +90,8 @@ expect_ban() {
 
 # Any function can be banned by name, but this only catches one that's marked by `weakens`.
 no_opt_outs=$'limits src/main.stet\n  nobody may use other opt-outs'
-no_caps=$(block 11)
-no_declared_sizes=$(block 12)
+no_caps=$(block ban_caps)
+no_declared_sizes=$(block ban_declared_sizes)
 
 # This program assumes a cap, projects from a command and lowers it, but declares nothing.
 expect_ban "$no_opt_outs" register_with_assumed_caps
@@ -107,15 +100,19 @@ set_limits "$no_declared_sizes"
 expect_output '2.2ms 201'
 
 # This one declares sizes, but assumes no cap.
-block 3 > src/main.stet
+block header > src/main.stet
 expect_ban "$no_opt_outs" projection_from_declared_sizes
 expect_ban "$no_declared_sizes" projection_from_declared_sizes
 set_limits "$no_caps"
-expect_output "$(block 4)"
+expect_output "$(block header_output)"
 
 # The bans leave plain registration alone.
-block 1 > src/main.stet
+block first > src/main.stet
 for limits in "$no_caps" "$no_declared_sizes"; do
   set_limits "$limits"
-  expect_output "$(block 2)"
+  expect_output "$(block first_output)"
 done
+
+# Every block has a name of its own, and was used above.
+awk '/^```/ && ++fences % 2 { print $NF }' "$package/README.md" | sort > all_blocks
+sort -u used_blocks | diff -u all_blocks - || fail "README.md and this script have different blocks"
