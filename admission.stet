@@ -3,6 +3,7 @@
 
 pub module
 
+import ./blocks
 import ./caps
 import ./costs
 import ./declarations
@@ -18,7 +19,7 @@ pub trait Measured = measures.Measured
 
 pub type Time = costs.Time
 pub type Divisor = costs.Divisor
-pub type BlockSize = measures.BlockSize
+pub type BlockSize = blocks.BlockSize
 pub type Price = costs.Price
 pub type Share = costs.Share
 pub type Projection = costs.Projection

@@ -2,7 +2,8 @@
 
 must only panic explicitly
 
-import ./measures { BlockSize, Case, Route }
+import ./blocks { BlockSize }
+import ./measures { Case, Route }
 import ./mixes
 
 // Half of a Duration's range, which is about 18,000 years, so that adding two is always exact.

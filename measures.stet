@@ -2,6 +2,7 @@
 // finds what each size comes to in one command.
 
 import type_parts { Array, Limit, Optional, Refused, Rule, Slice }
+import ./blocks { BlockSize, Tally }
 import ./mentions { Mention }
 import ./refusals { Problem }
 
@@ -11,13 +12,6 @@ pub type Unit = bytes | items | number
 // Leads from a command to one of its sizes. Each step is the index of a field, a case or a case's
 // value. In a collection it's 0 for the items or a Map's keys, and 1 for a Map's values.
 pub type Route = List<Int>
-
-// How many bytes a disk writes at once.
-pub type BlockSize = Int where it >= 1
-
-// How a size inside a collection is taken over its items. A rate is for their sum, with each one
-// rounded up to whole blocks. A cap is for each one's real size, so for the largest.
-pub type Tally = sum(BlockSize) | largest
 
 // What can't be read, and might limit an integer whose author gave it no limit that counts.
 pub type Doubt = condition | hidden_claim
@@ -106,27 +100,6 @@ pub fn size_in(command: any Measured, route: [Int], block_size: BlockSize) -> Si
 }
 
 pub fn largest_in(command: any Measured, route: [Int]) -> Size? { command.size_at(route, :largest) }
-
-// The bytes in the fewest blocks that hold this size.
-pub spec fn in_blocks(size: Int, block_size: BlockSize) -> Int {
-  (size + block_size - 1) / block_size * block_size
-}
-
-// Returns none if the blocks are too large for a Size.
-pub fn whole_blocks(size: Size, block_size: BlockSize) -> Size? {
-  spec exact = in_blocks(size, block_size)
-  claim if result is some(bytes) { bytes == exact } else { exact > 1 << 56 }
-
-  // No block is left out or only partly counted, and none is counted that holds nothing.
-  claim if result is some(bytes) {
-    bytes % block_size == 0 and bytes - block_size < size <= bytes
-  }
-
-  claim if size % block_size == 0 { result == size }
-
-  if block_size == 1 { return size }  // This saves a division for each item of a collection.
-  Size.of(size.round_up(block_size))
-}
 
 // Naming this stops the build unless Command is a record.
 pub const command_name<Command: Measured>: Str = name_of_record<Command>()
@@ -358,21 +331,6 @@ fn size_in_items(items: [any Measured], route: [Int], tally: Tally) -> Size? {
   }
 
   so_far
-}
-
-// What one text, collection or integer counts for.
-fn Tally.of_one(self, size: Size) -> Size? {
-  match self {
-    :sum(block_size) => whole_blocks(size, block_size)
-    :largest => size
-  }
-}
-
-fn Tally.add(self, so_far: Size, size: Size) -> Size? {
-  match self {
-    :sum(_) => Size.of(so_far + size)
-    :largest => max(so_far, size)
-  }
 }
 
 List<T: Measured> is Measured {

@@ -1,3 +1,5 @@
+import ./blocks
+
 // Each measure as "name unit limit", where "?" is no limit. "unreadable" or "claimed?" may follow.
 fn listed<Command: Measured>() -> List<Text> {
   measures_of<Command>().map(each_one => {
@@ -308,19 +310,7 @@ test "the largest size is only too large to count if one item's is" {
   expect largest(Nested { ..empty, counts: Map.of_pairs([("a", 1), ("b", 1 << 60)]) })[7] is none
 }
 
-test "a size is rounded up to the fewest blocks that hold it" {
-  expect whole_blocks(0, each(1, 4096, Int.max_value())) == 0
-  expect whole_blocks(each(1, 4096), 4096) == 4096
-  expect whole_blocks(4097, 4096) == 8192
-  expect whole_blocks(7, 3) == 9
-}
-
-test "blocks that are too large to count aren't cut short" {
-  expect whole_blocks(1 << 56, 4096) == 1 << 56
-  expect whole_blocks(1 << 56, each(3, Int.max_value())) is none
-}
-
-fn sizes_of<Command: Measured>(command: Command, block_size: BlockSize) -> List<Size?> {
+fn sizes_of<Command: Measured>(command: Command, block_size: blocks.BlockSize) -> List<Size?> {
   measures_of<Command>().map(measure => {
     size_in(command, measure.route, if measure.unit is :items { 1 } else { block_size })
   })

@@ -2,8 +2,9 @@
 
 must only panic explicitly
 
+import ./blocks { BlockSize, in_blocks, whole_blocks }
 import ./costs { Charge, Price, price_of }
-import ./measures { BlockSize, Doubt, Measure, in_blocks, whole_blocks }
+import ./measures { Doubt, Measure }
 import ./refusals { Problem }
 
 pub type Basis = per_byte(Price) | per_item(Price) | free

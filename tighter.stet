@@ -1,7 +1,8 @@
 // Proves that lower limits never give a higher projection. None of this is built.
 
+import ./blocks { BlockSize }
 import ./costs { Charge, Projection }
-import ./measures { BlockSize, Measure }
+import ./measures { Measure }
 import ./mixes
 import ./rates { Rate }
 
