@@ -36,9 +36,17 @@ pub fn Tally.of_one(self, size: Size) -> Size? {
   }
 }
 
-pub fn Tally.add(self, so_far: Size, size: Size) -> Size? {
-  match self {
-    :sum(_) => Size.of(so_far + size)
-    :largest => max(so_far, size)
+// What a collection's items count for together. `size_of` takes an item's position. Returns none if
+// that's too large for a Size.
+pub inline fn Tally.of_items(self, count: Size, size_of: fn(Int) -> Size?) -> Size? {
+  var so_far: Size = 0
+  for at in 0..count {
+    size = try size_of(at)
+    so_far = match self {
+      :sum(_) => try Size.of(so_far + size)
+      :largest => max(so_far, size)
+    }
   }
+
+  so_far
 }

@@ -325,12 +325,7 @@ fn describe_collection<Item: Measured>(at: Position, edit found: List<Measure>) 
 
 fn size_in_items(items: [any Measured], route: [Int], tally: Tally) -> Size? {
   if route.is_empty() { return tally.of_one(items.size) }
-  var so_far: Size = 0
-  for item in items {
-    so_far = try tally.add(so_far, try item.size_at(route[1..], tally))
-  }
-
-  so_far
+  tally.of_items(items.size, at => items[at].size_at(route[1..], tally))
 }
 
 List<T: Measured> is Measured {
@@ -358,12 +353,7 @@ Set<T: Measured> is Measured {
 
   fn size_at(self, route: [Int], tally: Tally) -> Size? {
     if route.is_empty() { return tally.of_one(@size) }
-    var so_far: Size = 0
-    for item in self {
-      so_far = try tally.add(so_far, try item.size_at(route[1..], tally))
-    }
-
-    so_far
+    tally.of_items(@size, at => @key_at(at).size_at(route[1..], tally))
   }
 }
 
@@ -376,14 +366,11 @@ Map<K: Measured, V: Measured> is Measured {
 
   fn size_at(self, route: [Int], tally: Tally) -> Size? {
     step = route.first() else return tally.of_one(@size)
-    rest = route[1..]
-    var so_far: Size = 0
-    for key, value in self {
-      size = if step == 0 { key.size_at(rest, tally) } else { value.size_at(rest, tally) }
-      so_far = try tally.add(so_far, try size)
+    if step == 0 {
+      tally.of_items(@size, at => @key_at(at).size_at(route[1..], tally))
+    } else {
+      tally.of_items(@size, at => @value_at(at).size_at(route[1..], tally))
     }
-
-    so_far
   }
 }
 
