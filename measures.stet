@@ -3,8 +3,10 @@
 
 import type_parts { Array, Optional, Refused, Slice }
 import ./blocks { BlockSize, Tally }
+import ./openness { Anything, Openness }
 import ./positions { Position, part_name }
 import ./refusals { Problem }
+import ./widths { Whole }
 
 // A number is measured by its value, which stands for the bytes or the items that it asks for.
 pub type Unit = bytes | items | number
@@ -42,30 +44,6 @@ pub fn Measure.field(self) -> Str {
 pub fn Measure.is_inside(self, collection: Measure) -> Bool {
   @name.starts_with("{collection.name}[]")
 }
-
-// type_parts doesn't show a record's claims to a trait that only reads. But a claim can only be
-// about private or readonly fields, and a record that has those has no shape for a trait that
-// builds. So this one builds nothing, and is only asked which of its blocks a type fits. A record
-// that skips a field for another trait has no such shape either, so it can't be told from those.
-//
-// A `unique` record whose fields are all `pub` fits the first block, which stops the build. No
-// block can single it out, and a trait that only reads can't tell a readonly field from a `pub`
-// one.
-trait Openness builds { internal const can_have_claim: Bool }
-
-every record of Anything is Openness {
-  can_have_claim = false
-}
-
-every other type is Openness {
-  can_have_claim = true
-}
-
-// Asking nothing of a record's parts lets them be types that an importer can't name. A type
-// parameter only has the traits that it lists, so Measured brings this one.
-trait Anything {}
-
-every other type is Anything {}
 
 // A type that a command can hold. A record with private fields needs the line
 // `Put is Measured { may read }`. The members are internal, so that no type can misreport its own
@@ -257,57 +235,6 @@ Map<K: Measured, V: Measured> is Measured {
       tally.of_items(@size, at => @value_at(at).size_at(route[1..], tally))
     }
   }
-}
-
-// `largest` is none for a type that's as wide as an Int, whose range is no limit in practice.
-trait Whole {
-  const largest: Int?
-  widened(self) -> i128 uses nothing
-}
-
-u8 is Whole {
-  largest = 0xff
-  fn widened(self) -> i128 { self }
-}
-
-u16 is Whole {
-  largest = 0xffff
-  fn widened(self) -> i128 { self }
-}
-
-u32 is Whole {
-  largest = 0xffff_ffff
-  fn widened(self) -> i128 { self }
-}
-
-u64 is Whole {
-  largest = none
-  fn widened(self) -> i128 { self }
-}
-
-i8 is Whole {
-  largest = 0x7f
-  fn widened(self) -> i128 { self }
-}
-
-i16 is Whole {
-  largest = 0x7fff
-  fn widened(self) -> i128 { self }
-}
-
-i32 is Whole {
-  largest = 0x7fff_ffff
-  fn widened(self) -> i128 { self }
-}
-
-Int is Whole {
-  largest = none
-  fn widened(self) -> i128 { self }
-}
-
-i128 is Whole {
-  largest = none
-  fn widened(self) -> i128 { self }
 }
 
 every Whole is Measured {
