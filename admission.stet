@@ -8,11 +8,12 @@ import ./caps
 import ./costs
 import ./declarations
 import ./gate
-import ./measures { Measure }
+import ./measures
 import ./mixes
 import ./projections
 import ./rates
 import ./refusals
+import ./sizes { Measure }
 import ./tighter
 
 pub trait Measured = measures.Measured

@@ -2,9 +2,10 @@
 
 must only panic explicitly
 
-import ./measures { Measure, Measured }
+import ./measures { Measured }
 import ./rates
 import ./refusals { Problem }
+import ./sizes { Measure }
 
 // The most bytes or items that a field is assumed to have, or the largest value of an integer.
 // Inside a collection, it's for each item.

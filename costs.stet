@@ -3,8 +3,8 @@
 must only panic explicitly
 
 import ./blocks { BlockSize }
-import ./measures { Case, Route }
 import ./mixes
+import ./sizes { Case, Route }
 
 // Half of a Duration's range, which is about 18,000 years, so that adding two is always exact.
 pub const longest_time = 576_460_752_303_423_488us

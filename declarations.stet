@@ -2,7 +2,7 @@
 
 must only panic explicitly
 
-import ./measures { Measure }
+import ./sizes { Measure }
 import ./tighter
 
 // The most bytes or items that one command has in a field, or the value of an integer. Inside a

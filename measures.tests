@@ -1,5 +1,3 @@
-import ./blocks
-
 // Each measure as "name unit limit", where "?" is no limit. "unreadable" or "claimed?" may follow.
 fn listed<Command: Measured>() -> List<Text> {
   measures_of<Command>().map(each_one => {
@@ -310,7 +308,7 @@ test "the largest size is only too large to count if one item's is" {
   expect largest(Nested { ..empty, counts: Map.of_pairs([("a", 1), ("b", 1 << 60)]) })[7] is none
 }
 
-fn sizes_of<Command: Measured>(command: Command, block_size: blocks.BlockSize) -> List<Size?> {
+fn sizes_of<Command: Measured>(command: Command, block_size: BlockSize) -> List<Size?> {
   measures_of<Command>().map(measure => {
     size_in(command, measure.route, if measure.unit is :items { 1 } else { block_size })
   })

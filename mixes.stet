@@ -2,7 +2,7 @@
 // case, and proves that those never cost more than the worst case. None of this is built.
 
 import ./costs { Charge }
-import ./measures { Case }
+import ./sizes { Case }
 
 // Sort a collection's items by their cases, and lay them along a line that a full collection would
 // just fill. A charge's span is the stretch of the items that are in all of its cases. Outside a

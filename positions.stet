@@ -1,8 +1,8 @@
 // Keeps the place of a walk through a command's type, and reads the limits that it meets there.
 
 import type_parts { Limit, Rule }
-import ./measures { Case, Doubt, Measure, Route, Unit }
 import ./mentions { Mention }
+import ./sizes { Case, Doubt, Measure, Route, Unit }
 
 // A limit that rules out some size. Every size meets one of 2^56 or more, so that's no limit.
 type RealLimit = Size where it < 1 << 56

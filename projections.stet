@@ -3,9 +3,9 @@
 must only panic explicitly
 
 import ./costs { Projection, Time, longest_time }
-import ./measures { Measure }
 import ./rates { Rate }
 import ./refusals { Problem }
+import ./sizes { Measure }
 
 pub spec fn can_project(fixed: Time, measures: [Measure], field_rates: [Rate]) -> Bool {
   rates.is_acceptable(measures, field_rates)

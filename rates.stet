@@ -4,8 +4,8 @@ must only panic explicitly
 
 import ./blocks { BlockSize, in_blocks, whole_blocks }
 import ./costs { Charge, Price, price_of }
-import ./measures { Doubt, Measure }
 import ./refusals { Problem }
+import ./sizes { Doubt, Measure }
 
 pub type Basis = per_byte(Price) | per_item(Price) | free
 

@@ -2,9 +2,9 @@
 
 import ./blocks { BlockSize }
 import ./costs { Charge, Projection }
-import ./measures { Measure }
 import ./mixes
 import ./rates { Rate }
+import ./sizes { Measure }
 
 // The same sizes, and no limit is higher or has gone.
 pub spec fn are_tighter(lowered: [Measure], measures: [Measure]) -> Bool {
