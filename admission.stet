@@ -133,7 +133,9 @@ fn command_type<Command: Measured>(
   {
     sizes = caps.with_caps(measures.measures_of<Command>(), assumed)
     projection = projections.projection_for(name, fixed, sizes, field_rates)
-    rates.check_times(sizes, field_rates)  // This is last, so any other problem is named first.
+
+    // This is last, so any other problem is named first.
+    rates.check_no_zero_rates(sizes, field_rates)
     proof rates.nothing_else_is_free(projection.charges, sizes, field_rates)
     CommandType { projection, fixed, sizes, field_rates }
   } catch problem {

@@ -145,50 +145,31 @@ pub spec fn is_acceptable(measures: [Measure], rates: [Rate]) -> Bool {
     }
 }
 
-// Returns a charge for each size that isn't free, in the order of the type's fields.
-pub fn charges_for(measures: [Measure], rates: [Rate]) -> List<Charge> fails Problem {
-  spec is_unbounded = any measure in measures {
+// A size with no limit is named first, and then one that may have a limit that can't be read. Each
+// really has that problem, and any other problem means that nothing is wrong with the limits.
+spec fn is_right_about_limits(problem: Problem, measures: [Measure], rates: [Rate]) -> Bool {
+  is_unbounded = any measure in measures {
     lacks_limit(measure, rates) and not needs_rewording(measure, rates)
   }
 
-  claim (fails :unbounded(_)) == is_unbounded
-  claim (fails :unreadable(_) | :may_be_claimed(_))
-    == (not is_unbounded and any measure in measures { needs_rewording(measure, rates) })
-
-  // A refusal names a size that has that problem.
-  claim if fails :unbounded(name) {
-    any measure in measures { measure.name == name and lacks_limit(measure, rates) }
+  match problem {
+    :unbounded(name) => is_unbounded
+      and any measure in measures { measure.name == name and lacks_limit(measure, rates) }
+    :unreadable(name) => not is_unbounded and is_doubted(name, :condition, measures, rates)
+    :may_be_claimed(name) => not is_unbounded and is_doubted(name, :hidden_claim, measures, rates)
+    else => not is_unbounded and every measure in measures { not needs_rewording(measure, rates) }
   }
+}
 
-  claim if fails :unreadable(name) { is_doubted(name, :condition, measures, rates) }
-  claim if fails :may_be_claimed(name) { is_doubted(name, :hidden_claim, measures, rates) }
-
-  // Nothing is projected from a limit that's missing, or from a width or a cap that's standing in
-  // for one that couldn't be read.
-  claim if succeeds {
-    every measure in measures {
-      not lacks_limit(measure, rates) and not needs_rewording(measure, rates)
-    }
-  }
-
+// Returns a charge for each size that isn't marked as free, in the order of the type's fields. It
+// accepts a rate of zero time, which is left to `check_no_zero_rates`.
+pub fn charges_for(measures: [Measure], rates: [Rate]) -> List<Charge> fails Problem {
   claim succeeds == is_acceptable(measures, rates)
-  claim if succeeds { are_charges_for(result, measures, rates) }
-  claim if succeeds { are_limited(measures, rates) }
-
-  // Nothing that has a size is free unless a rate says so.
   claim if succeeds {
-    every measure in measures {
-      (any charge in result { charge.route == measure.route })
-        or any rate in rates { rate.field == measure.name and rate.basis is :free }
-    }
+    are_charges_for(result, measures, rates) and are_limited(measures, rates)
   }
 
-  // No rate is dropped, which would make its field free.
-  claim if succeeds {
-    every rate in rates {
-      rate.basis is :free or any charge in result { has_price(rate, charge.price) }
-    }
-  }
+  claim if fails Problem(problem) { is_right_about_limits(problem, measures, rates) }
 
   check_limits(measures, rates)
   check_names(measures, rates.map(rate => rate.field))
@@ -213,15 +194,16 @@ pub fn charges_for(measures: [Measure], rates: [Rate]) -> List<Charge> fails Pro
   charges
 }
 
+// Fails with the first size that has no limit, or else the first whose limit is in doubt.
 fn check_limits(measures: [Measure], rates: [Rate]) {
-  var unreadable: Problem? = none
+  var first_doubt: Problem? = none
   for at, measure in measures {
-    invariant (unreadable is none)
+    invariant (first_doubt is none)
       == every done in measures[..at] { not needs_rewording(done, rates) }
 
     is_priced = rates.any(rate => rate.field == measure.name and rate.basis is not :free)
     if measure.doubt is some(doubt) and is_priced {
-      unreadable = unreadable else match doubt {
+      first_doubt = first_doubt else match doubt {
         :condition => :unreadable(measure.name)
         :hidden_claim => :may_be_claimed(measure.name)
       }
@@ -230,7 +212,7 @@ fn check_limits(measures: [Measure], rates: [Rate]) {
     }
   }
 
-  if unreadable is some(problem) { fail problem }
+  if first_doubt is some(problem) { fail problem }
 }
 
 // Each name has to be a size's, and be listed once.
@@ -246,7 +228,7 @@ pub fn check_names(measures: [Measure], names: [Text]) {
 }
 
 // A time of zero is most likely one that was divided, as `2ms / mib` is, and not meant to be free.
-pub fn check_times(measures: [Measure], rates: [Rate]) fails Problem {
+pub fn check_no_zero_rates(measures: [Measure], rates: [Rate]) fails Problem {
   claim match measures.first_where(measure => has_zero_rate(measure, rates)) {
     some(first) => fails :zero_rate(name) and name == first.name
     none => succeeds
