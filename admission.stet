@@ -22,8 +22,8 @@ pub type Time = costs.Time
 pub type Divisor = costs.Divisor
 pub type BlockSize = blocks.BlockSize
 pub type Price = costs.Price
-pub type Share = costs.Share
-pub type Projection = costs.Projection
+pub type Share = projections.Share
+pub type Projection = projections.Projection
 pub type Basis = rates.Basis
 pub type Rate = rates.Rate
 pub type Cap = caps.Cap
@@ -172,7 +172,7 @@ pub fn CommandType.projection_of<Command: Measured>(self, command: Command) -> P
     found.size == @projection.charges.size
       and result.cost.micros()
         == @fixed.micros() + mixes.cost_between(@projection.charges, found, 0, found.size)
-      and costs.is_heaviest_at(result.heaviest, @projection.charges, found)
+      and projections.is_heaviest_at(result.heaviest, @projection.charges, found)
   }
 
   claim if succeeds and mixes.can_fit(@projection.charges, found) {

@@ -2,7 +2,8 @@
 
 must only panic explicitly
 
-import ./costs { Projection, Share, Time }
+import ./costs { Time }
+import ./projections { Projection, Share }
 
 // Ids are the caller's own, such as request numbers.
 pub type Gate<Id: Key + Copy + Owned> {

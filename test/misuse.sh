@@ -49,8 +49,8 @@ refused private-field 'put.projection = register<Ping>(0s, []).projection' 'data
 refused private-field \
   'put = admission.CommandType { projection: register<Ping>(0s, []).projection }' 'data Ping {}'
 refused unmet-trait 'projection = json.decode<admission.Projection>("")' 'import json'
-refused not-listed 'projection = costs.project("Put", 0s, []) else return' \
-  'import storage/admission/costs'
+refused not-listed 'projection = projections.project("Put", 0s, []) else return' \
+  'import storage/admission/projections'
 refused not-listed 'projection = projections.projection_for("Put", 0s, [], [])' \
   'import storage/admission/projections'
 

@@ -1,3 +1,5 @@
+import ./costs { Divisor, Price }
+
 fn charge(field: Str, max_size: Size, time: Time, divided_by: Divisor = 1) -> Charge {
   Charge { field, route: [], cases: [], price: Price { time, divided_by }, max_size }
 }
