@@ -158,7 +158,7 @@ pub fn CommandType.cost_of<Command: Measured>(self, command: Command) -> Time? {
 
   var sizes = List<Size>()
   for charge in @projection.charges { sizes.push(try charged_size(command, charge)) }
-  @projection.cost_at(sizes)
+  @projection.own_cost(sizes)
 }
 
 // Returns a projection for this command alone, which is exactly what it costs. It fails if any size
@@ -184,7 +184,7 @@ pub fn CommandType.projection_of<Command: Measured>(self, command: Command) -> P
     charged_size(command, charge) else panic("a size is within its type's worst case")
   })
 
-  @projection.at_sizes(sizes) else panic("a cost is within its type's worst case")
+  @projection.own_projection(sizes) else panic("a cost is within its type's worst case")
 }
 
 // Returns the projection that the type would have with these sizes as its limits, for deciding on a

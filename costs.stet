@@ -16,8 +16,10 @@ pub type Divisor = Int where it >= 1
 // rounded up to whole blocks as they're counted, so every size that's priced here already has been.
 pub data Price { time: Time, divided_by: Divisor, block_size: BlockSize = 1 }
 
-// A size that's charged for. `field` is the command's own field that it's in.
-pub data Charge { field: Text, route: Route, cases: List<Case>, price: Price, max_size: Size }
+// A size that's charged for. `field` is the command's own field that it's in. `quantity` is how
+// many bytes or items a projection counts: the worst case that the limits allow, or in a command's
+// own projection, what that command really has.
+pub data Charge { field: Text, route: Route, cases: List<Case>, price: Price, quantity: Size }
 
 // In microseconds, rounded up.
 pub spec fn price_of(price: Price, size: Int) -> Int {
@@ -30,7 +32,7 @@ pub spec fn is_rival(charge: Charge, case: Case, depth: Int) -> Bool {
 }
 
 pub spec fn can_round(charge: Charge) -> Bool {
-  charge.max_size > 0 and charge.price.time.micros() % charge.price.divided_by != 0
+  charge.quantity > 0 and charge.price.time.micros() % charge.price.divided_by != 0
 }
 
 // How many charges at the start are in the case.
@@ -53,7 +55,7 @@ pub spec fn worst_of(charges: [Charge], depth: Int, is_in_mix: Bool) -> Int {
 
   first = charges.first() else return 0
   case = first.cases.get(depth)
-    else return price_of(first.price, first.max_size) + worst_of(charges[1..], depth, is_in_mix)
+    else return price_of(first.price, first.quantity) + worst_of(charges[1..], depth, is_in_mix)
 
   split = case_end(charges, case, depth)
   end = variant_end(charges, case, depth)
@@ -91,7 +93,7 @@ pub fn dearest(charges: [Charge], depth: Size = 0, is_in_mix: Bool = false) -> T
 
   first = charges.first() else return 0s
   case = first.cases.get(depth)
-    else return add_price(try dearest(charges[1..], depth, is_in_mix), first.price, first.max_size)
+    else return add_price(try dearest(charges[1..], depth, is_in_mix), first.price, first.quantity)
 
   // The first case's charges end at `split`, and those of its variant's other cases at `end`.
   split = charges.find_where(charge => charge.cases.get(depth) != case) else charges.size
@@ -115,5 +117,5 @@ fn Charge.rivals(self, case: Case, depth: Size) -> Bool {
 
 // Whether some size within its limit may cost a fraction of a microsecond.
 fn Charge.rounds(self) -> Bool {
-  @max_size > 0 and @price.time.micros() % @price.divided_by != 0
+  @quantity > 0 and @price.time.micros() % @price.divided_by != 0
 }

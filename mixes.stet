@@ -18,7 +18,7 @@ pub spec fn fits(charges: [Charge], sizes: [Size], layout: Layout) -> Bool {
     and layout.spans.size == charges.size
     and (every at, span in layout.spans {
       0 <= span.start <= span.end <= layout.length
-        and sizes[at] * layout.length <= charges[at].max_size * (span.end - span.start)
+        and sizes[at] * layout.length <= charges[at].quantity * (span.end - span.start)
     })
     and every at, charge in charges {
       every depth, case in charge.cases {
@@ -39,7 +39,7 @@ pub spec fn can_fit(charges: [Charge], sizes: [Size]) -> Bool {
 // With no variants, it's enough that each size is within its worst case.
 pub proof fn plain_sizes_fit(charges: [Charge], sizes: [Size]) {
   require sizes.size == charges.size
-  require every at, charge in charges { charge.cases.is_empty() and sizes[at] <= charge.max_size }
+  require every at, charge in charges { charge.cases.is_empty() and sizes[at] <= charge.quantity }
   claim can_fit(charges, sizes)
 
   whole = Span { start: 0, end: 1 }
@@ -50,7 +50,7 @@ pub proof fn plain_sizes_fit(charges: [Charge], sizes: [Size]) {
 pub proof fn shared_items_fit(a: Charge, b: Charge, sizes: [Size], items: Int, in_a: Int) {
   require items >= 1, 0 <= in_a <= items, sizes.size == 2
   require every case in a.cases { case.variant.contains("[]") }
-  require sizes[0] * items <= a.max_size * in_a, sizes[1] * items <= b.max_size * (items - in_a)
+  require sizes[0] * items <= a.quantity * in_a, sizes[1] * items <= b.quantity * (items - in_a)
   claim can_fit([a, b], sizes)
 
   spans = [Span { start: 0, end: in_a }, Span { start: in_a, end: items }]
@@ -247,22 +247,22 @@ proof fn unused_is_free(charges: [Charge], sizes: [Size], from: Int, to: Int) {
 }
 
 proof fn within_worst(charge: Charge, size: Int, part: Int, length: Int) {
-  require size >= 0, 0 <= part <= length, length >= 1, size * length <= charge.max_size * part
-  claim costs.price_of(charge.price, size) <= costs.price_of(charge.price, charge.max_size)
+  require size >= 0, 0 <= part <= length, length >= 1, size * length <= charge.quantity * part
+  claim costs.price_of(charge.price, size) <= costs.price_of(charge.price, charge.quantity)
 }
 
 // A price that's rounded up is less than 1us over the exact one.
 proof fn within_part(charge: Charge, size: Int, part: Int, room: Int, length: Int) {
-  require size >= 0, 0 <= part <= room, length >= 1, size * length <= charge.max_size * part
+  require size >= 0, 0 <= part <= room, length >= 1, size * length <= charge.quantity * part
 
   spec rounding = if costs.can_round(charge) { 1 } else { 0 }
   spec cost = costs.price_of(charge.price, size) - rounding
-  spec worst = costs.price_of(charge.price, charge.max_size)
+  spec worst = costs.price_of(charge.price, charge.quantity)
   claim cost * length <= room * worst
 
   time = charge.price.time.micros()
   divisor = charge.price.divided_by
   prove cost * divisor <= size * time
   prove cost * divisor * length <= size * time * length
-  prove charge.max_size * time * part <= worst * divisor * part
+  prove charge.quantity * time * part <= worst * divisor * part
 }

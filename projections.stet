@@ -123,7 +123,7 @@ pub fn project(command: Str, fixed: Time, charges: [Charge]) -> Projection? {
 
 // Returns what a command costs, given its size for each charge, or none if that's too long for a
 // Time.
-internal fn Projection.cost_at(self, sizes: [Size]) -> Time? {
+internal fn Projection.own_cost(self, sizes: [Size]) -> Time? {
   require sizes.size == @charges.size
 
   claim if mixes.can_fit(@charges, sizes) { result is some(cost) and cost <= @cost }
@@ -147,7 +147,7 @@ internal fn Projection.cost_at(self, sizes: [Size]) -> Time? {
 
 // Returns the projection of one command, given its size for each charge, or none if that's too long
 // for a Time.
-internal fn Projection.at_sizes(self, sizes: [Size]) -> Projection? {
+internal fn Projection.own_projection(self, sizes: [Size]) -> Projection? {
   require sizes.size == @charges.size
 
   spec cost = @fixed.micros() + mixes.cost_between(@charges, sizes, 0, sizes.size)
@@ -163,7 +163,7 @@ internal fn Projection.at_sizes(self, sizes: [Size]) -> Projection? {
 
   // The command has made its choice of cases, and a collection may have several, so all are added.
   exact =
-    List.filled_by(sizes.size, at => Charge { ..@charges[at], cases: [], max_size: sizes[at] })
+    List.filled_by(sizes.size, at => Charge { ..@charges[at], cases: [], quantity: sizes[at] })
   proof mixes.worst_covers(@charges, sizes)
   proof plain_worst(exact)
   prove worst_of(exact, 0, false) == mixes.cost_between(@charges, sizes, 0, sizes.size)
@@ -180,7 +180,7 @@ internal fn Projection.at_sizes(self, sizes: [Size]) -> Projection? {
 proof fn plain_worst(charges: [Charge]) {
   require every charge in charges { charge.cases.is_empty() }
   claim worst_of(charges, 0, false)
-    == charges.sum(charge => price_of(charge.price, charge.max_size))
+    == charges.sum(charge => price_of(charge.price, charge.quantity))
 
   if charges.size > 0 { plain_worst(charges[1..]) }
 }

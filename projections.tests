@@ -1,7 +1,7 @@
 import ./costs { Divisor, Price }
 
-fn charge(field: Str, max_size: Size, time: Time, divided_by: Divisor = 1) -> Charge {
-  Charge { field, route: [], cases: [], price: Price { time, divided_by }, max_size }
+fn charge(field: Str, quantity: Size, time: Time, divided_by: Divisor = 1) -> Charge {
+  Charge { field, route: [], cases: [], price: Price { time, divided_by }, quantity }
 }
 
 test "the worst case is the fixed cost plus each size at its limit" {

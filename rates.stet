@@ -73,7 +73,7 @@ spec fn is_charge_for(
   charge.field == measure.field()
     and charge.route == measure.route
     and charge.cases == measure.cases
-    and charge.max_size == worst_size(measure, charge.price.block_size, measures)
+    and charge.quantity == worst_size(measure, charge.price.block_size, measures)
     and every rate in rates { rate.field != measure.name or has_price(rate, charge.price) }
 }
 
@@ -181,13 +181,13 @@ pub fn charges_for(measures: [Measure], rates: [Rate]) -> List<Charge> fails Pro
     }
 
     price = price_for(measure, rates) else continue
-    max_size = total_limit(measure, price.block_size, measures) else fail Problem.too_large
+    quantity = total_limit(measure, price.block_size, measures) else fail Problem.too_large
     charges.push(Charge {
       field: measure.field(),
       route: measure.route,
       cases: measure.cases,
       price,
-      max_size,
+      quantity,
     })
   }
 

@@ -20,7 +20,7 @@ pub spec fn are_within(lowered: [Charge], charges: [Charge]) -> Bool {
     lowered[at].route == charge.route
       and lowered[at].cases == charge.cases
       and lowered[at].price == charge.price
-      and lowered[at].max_size <= charge.max_size
+      and lowered[at].quantity <= charge.quantity
   }
 }
 
@@ -41,7 +41,7 @@ pub proof fn charges_fall(
   charged = measures.filter(measure => rates.is_charged(measure, field_rates))
   charged_low = lowered.filter(measure => rates.is_charged(measure, field_rates))
   same_are_charged(lowered, measures, field_rates)
-  prove every at, measure in charged { low[at].max_size <= high[at].max_size } by {
+  prove every at, measure in charged { low[at].quantity <= high[at].quantity } by {
     size_falls(charged_low[at], measure, high[at].price.block_size, lowered, measures)
   }
 
@@ -67,7 +67,7 @@ proof fn worst_falls(lowered: [Charge], charges: [Charge], depth: Int, is_in_mix
 
   first = charges.first() else return
   case = first.cases.get(depth) else {
-    price_falls(first.price, lowered[0].max_size, first.max_size)
+    price_falls(first.price, lowered[0].quantity, first.quantity)
     worst_falls(lowered[1..], charges[1..], depth, is_in_mix)
     return
   }

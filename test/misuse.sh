@@ -70,7 +70,7 @@ refused private-field 'gate.outstanding.clear()'
 refused not-public 'put = admission.command_type<Put>(0s, [], [])'
 
 # Nor is there an unmarked way to project from sizes, or to change what a type was registered with.
-refused not-public 'projection = projection.at_sizes([0]) else return'
+refused not-public 'projection = projection.own_projection([0]) else return'
 refused not-listed '_ = declarations.with_declared([], [])' 'import storage/admission/declarations'
 refused private-field 'put.sizes.clear()'
 refused private-field 'put.field_rates.clear()'
