@@ -70,19 +70,37 @@ pub type CommandType<Command> {
   claim projections.is_projection_of(@projection, @fixed, @sizes, @field_rates)
   claim rates.is_free_only_if_marked(@projection.charges, @sizes, @field_rates)
 
+// Registering asks one thing more than projecting does, which is that no rate has a time of zero.
+// Such a rate can still be projected, so it's looked for once, and not again for declared sizes.
+spec fn can_register<Command: Measured>(fixed: Time, field_rates: [Rate], assumed: [Cap]) -> Bool {
+  measures.measures_of<Command>() returns found
+    and caps.with_caps(found, assumed) returns capped
+    and projections.can_project(fixed, capped, field_rates)
+    and every size in capped { not rates.has_zero_rate(size, field_rates) }
+}
+
+// It keeps what it was given, and is projected from Command's sizes with the caps as their limits.
+spec fn is_registered<Command: Measured>(
+  registered: CommandType<Command>,
+  fixed: Time,
+  field_rates: [Rate],
+  assumed: [Cap],
+) -> Bool {
+  measures.measures_of<Command>() returns found
+    and caps.with_caps(found, assumed) returns capped
+    and registered.fixed == fixed
+    and registered.field_rates == field_rates
+    and registered.sizes == capped
+    and projections.is_projection_of(registered.projection, fixed, capped, field_rates)
+}
+
 // Reads the limits on Command's fields, and works out its worst case: the fixed cost, plus each
 // rate at its field's limit in whole blocks, with a variant as its dearest case. Every text,
 // collection and integer needs a rate, which may be `free`, but can't have a time of zero.
 pub fn register<Command: Measured>(fixed: Time, field_rates: [Rate]) -> CommandType<Command>
     fails Refusal {
-  claim if measures.measures_of<Command>() returns found {
-    succeeds == projections.can_register(fixed, found, field_rates)
-      and if succeeds {
-        projections.is_projection_of(result.projection, fixed, found, field_rates)
-      }
-  } else {
-    fails
-  }
+  claim succeeds == can_register<Command>(fixed, field_rates, [])
+  claim if succeeds { is_registered(result, fixed, field_rates, []) }
 
   command_type<Command>(fixed, field_rates, [])
 }
@@ -95,39 +113,20 @@ pub restricted fn register_with_assumed_caps<Command: Measured>(
 ) -> CommandType<Command> fails Refusal {
   weakens "Only `projection_of` checks a command against the caps, so one that's over a cap can cost more than its type's projection."
 
-  claim if measures.measures_of<Command>() returns found
-      and caps.with_caps(found, assumed) returns capped {
-    succeeds == projections.can_register(fixed, capped, field_rates)
-      and if succeeds {
-        projections.is_projection_of(result.projection, fixed, capped, field_rates)
-      }
-  } else {
-    fails
-  }
+  claim succeeds == can_register<Command>(fixed, field_rates, assumed)
+  claim if succeeds { is_registered(result, fixed, field_rates, assumed) }
 
   command_type<Command>(fixed, field_rates, assumed)
 }
 
+// Registers a type: lists its sizes, puts in the caps, and projects those sizes at the rates.
 fn command_type<Command: Measured>(
   fixed: Time,
   field_rates: [Rate],
   assumed: [Cap],
 ) -> CommandType<Command> {
-  claim if measures.measures_of<Command>() returns found
-      and caps.with_caps(found, assumed) returns capped {
-    succeeds == projections.can_register(fixed, capped, field_rates)
-      and if succeeds {
-        projections.is_projection_of(result.projection, fixed, capped, field_rates)
-      }
-  } else {
-    fails
-  }
-
-  claim if succeeds and measures.measures_of<Command>() returns found {
-    result.fixed == fixed
-      and result.field_rates == field_rates
-      and result.sizes == caps.with_caps(found, assumed)
-  }
+  claim succeeds == can_register<Command>(fixed, field_rates, assumed)
+  claim if succeeds { is_registered(result, fixed, field_rates, assumed) }
 
   name = measures.command_name<Command>
   {

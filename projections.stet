@@ -74,17 +74,14 @@ pub spec fn wins_ties(heaviest: Share?, charges: [Charge]) -> Bool {
   }
 }
 
+// The limits and the rates are sound, and their worst case isn't too long for a Time.
 pub spec fn can_project(fixed: Time, measures: [Measure], field_rates: [Rate]) -> Bool {
   rates.is_acceptable(measures, field_rates)
     and rates.charges_for(measures, field_rates) returns charges
     and worst_cost(fixed, charges) <= longest_time.micros()
 }
 
-pub spec fn can_register(fixed: Time, measures: [Measure], field_rates: [Rate]) -> Bool {
-  can_project(fixed, measures, field_rates)
-    and every measure in measures { not rates.has_zero_rate(measure, field_rates) }
-}
-
+// It has the charges that these sizes and rates give, and costs their worst case.
 pub spec fn is_projection_of(
   projection: Projection,
   fixed: Time,
@@ -95,6 +92,8 @@ pub spec fn is_projection_of(
     and rates.are_charges_for(projection.charges, measures, field_rates)
 }
 
+// Matches the rates to the sizes, and projects the charges that they give. The sizes have a type's
+// limits and caps, or the lower ones that were declared for a command.
 pub fn projection_for(
   command: Str,
   fixed: Time,
