@@ -31,6 +31,10 @@ pub spec fn is_rival(charge: Charge, case: Case, depth: Int) -> Bool {
   charge.cases.get(depth) is some(other) and other.variant == case.variant and other != case
 }
 
+// Whether one command can have several cases of this one's variant. That takes a collection around
+// the variant, whose items put "[]" in its name (see sizes.stet).
+pub spec fn can_mix(case: Case) -> Bool { case.variant.contains("[]") }
+
 pub spec fn can_round(charge: Charge) -> Bool {
   charge.quantity > 0 and charge.price.time.micros() % charge.price.divided_by != 0
 }
@@ -59,7 +63,7 @@ pub spec fn worst_of(charges: [Charge], depth: Int, is_in_mix: Bool) -> Int {
 
   split = case_end(charges, case, depth)
   end = variant_end(charges, case, depth)
-  is_mix = not is_in_mix and split < end and case.variant.contains("[]")
+  is_mix = not is_in_mix and split < end and can_mix(case)
   rounding = if is_mix { charges[..end].count(charge => can_round(charge)) } else { 0 }
   this_case = worst_of(charges[..split], depth + 1, is_in_mix or is_mix)
   other_cases = worst_of(charges[split..end], depth, is_in_mix or is_mix)
@@ -102,7 +106,7 @@ pub fn dearest(charges: [Charge], depth: Size = 0, is_in_mix: Bool = false) -> T
 
   // A collection's items can be a mix of cases, in which every rate rounds up. That's allowed for
   // once, at the outermost variant that has a choice.
-  is_mix = not is_in_mix and split < end and case.variant.contains("[]")
+  is_mix = not is_in_mix and split < end and case.is_in_collection()
   rounding = if is_mix { charges[..end].count(charge => charge.rounds()) * 1us } else { 0s }
 
   this_case = try dearest(charges[..split], depth + 1, is_in_mix or is_mix)

@@ -25,7 +25,7 @@ pub spec fn fits(charges: [Charge], sizes: [Size], layout: Layout) -> Bool {
         every later in at + 1..charges.size {
           if costs.is_rival(charges[later], case, depth) {
             layout.spans[at].end <= layout.spans[later].start
-              and (case.variant.contains("[]") or sizes[at] == 0 or sizes[later] == 0)
+              and (costs.can_mix(case) or sizes[at] == 0 or sizes[later] == 0)
           }
         }
       }
@@ -49,7 +49,7 @@ pub proof fn plain_sizes_fit(charges: [Charge], sizes: [Size]) {
 // Two cases fit however they share a collection's items.
 pub proof fn shared_items_fit(a: Charge, b: Charge, sizes: [Size], items: Int, in_a: Int) {
   require items >= 1, 0 <= in_a <= items, sizes.size == 2
-  require every case in a.cases { case.variant.contains("[]") }
+  require every case in a.cases { costs.can_mix(case) }
   require sizes[0] * items <= a.quantity * in_a, sizes[1] * items <= b.quantity * (items - in_a)
   claim can_fit([a, b], sizes)
 
@@ -110,7 +110,7 @@ proof fn outside_mix(
   sums_split(charges, sizes, from, split, end)
   rivals_are_apart(charges, sizes, layout, from, split, end, case, depth)
   outside_mix(charges, sizes, layout, end, to, depth)
-  if split < end and case.variant.contains("[]") {
+  if split < end and costs.can_mix(case) {
     middle = last_end(layout.spans, from, split, 0)
     inside_mix(charges, sizes, layout, from, split, depth + 1, 0, middle)
     inside_mix(charges, sizes, layout, split, end, depth, middle, layout.length)
@@ -228,7 +228,7 @@ proof fn rivals_are_apart(
   claim every at in from..split {
     every later in split..end {
       layout.spans[at].end <= layout.spans[later].start
-        and (case.variant.contains("[]") or sizes[at] == 0 or sizes[later] == 0)
+        and (costs.can_mix(case) or sizes[at] == 0 or sizes[later] == 0)
     }
   }
 }

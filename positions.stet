@@ -1,4 +1,5 @@
 // Keeps the place of a walk through a command's type, and reads the limits that it meets there.
+// Other code takes apart the names that are built here, as sizes.stet explains.
 
 import type_parts { Limit, Rule }
 import ./mentions { Mention }

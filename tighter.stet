@@ -76,7 +76,7 @@ proof fn worst_falls(lowered: [Charge], charges: [Charge], depth: Int, is_in_mix
   end = costs.variant_end(charges, case, depth)
   prove costs.case_end(lowered, case, depth) == split
   prove costs.variant_end(lowered, case, depth) == end
-  is_mix = not is_in_mix and split < end and case.variant.contains("[]")
+  is_mix = not is_in_mix and split < end and costs.can_mix(case)
   rounding_falls(lowered[..end], charges[..end])
   worst_falls(lowered[..split], charges[..split], depth + 1, is_in_mix or is_mix)
   worst_falls(lowered[split..end], charges[split..end], depth, is_in_mix or is_mix)
