@@ -32,29 +32,9 @@ pub spec fn fits(charges: [Charge], sizes: [Size], layout: Layout) -> Bool {
     }
 }
 
+// proved.stet shows that ordinary commands meet this.
 pub spec fn can_fit(charges: [Charge], sizes: [Size]) -> Bool {
   any layout: Layout { fits(charges, sizes, layout) }
-}
-
-// With no variants, it's enough that each size is within its worst case.
-pub proof fn plain_sizes_fit(charges: [Charge], sizes: [Size]) {
-  require sizes.size == charges.size
-  require every at, charge in charges { charge.cases.is_empty() and sizes[at] <= charge.quantity }
-  claim can_fit(charges, sizes)
-
-  whole = Span { start: 0, end: 1 }
-  prove fits(charges, sizes, Layout { length: 1, spans: charges.map(_ => whole) })
-}
-
-// Two cases fit however they share a collection's items.
-pub proof fn shared_items_fit(a: Charge, b: Charge, sizes: [Size], items: Int, in_a: Int) {
-  require items >= 1, 0 <= in_a <= items, sizes.size == 2
-  require every case in a.cases { costs.can_mix(case) }
-  require sizes[0] * items <= a.quantity * in_a, sizes[1] * items <= b.quantity * (items - in_a)
-  claim can_fit([a, b], sizes)
-
-  spans = [Span { start: 0, end: in_a }, Span { start: in_a, end: items }]
-  prove fits([a, b], sizes, Layout { length: items, spans })
 }
 
 // What some of the charges come to at these sizes, in microseconds.

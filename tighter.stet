@@ -2,7 +2,6 @@
 
 import ./blocks { BlockSize }
 import ./costs { Charge }
-import ./mixes
 import ./rates { Rate }
 import ./sizes { Measure }
 
@@ -115,13 +114,4 @@ proof fn size_falls(
   if measures.size > 0 {
     size_falls(low, high, block_size, lowered[..measures.size - 1], measures[..measures.size - 1])
   }
-}
-
-// A command's sizes cost the same by either's charges. So if it keeps to the tighter ones, as it
-// does to sizes that were truly declared, it costs no more than their worst case.
-pub proof fn tighter_covers(lowered: [Charge], charges: [Charge], sizes: [Size]) {
-  require are_within(lowered, charges), sizes.size == charges.size, mixes.can_fit(lowered, sizes)
-  claim mixes.cost_between(charges, sizes, 0, sizes.size) <= costs.worst_of(lowered, 0, false)
-
-  mixes.worst_covers(lowered, sizes)
 }
