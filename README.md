@@ -288,11 +288,7 @@ append = admission.register_with_assumed_caps<Append>(
   [admission.Cap { field: "payload", limit: mib }],
 )
 ```
-Only `projection_of` checks a command against its caps. It fails with an `OverCap` that names the size and its cap, even for a size that's free. Inside a collection, a cap is for each item. Otherwise the cap is taken on trust, so a command that's over it can cost more than its type's projection. To ban the call from your program, put this in its package.stet:
-```text name=ban_caps
-limits src/main.stet
-  nobody may use storage/admission.register_with_assumed_caps
-```
+Only `projection_of` checks a command against its caps. It fails with an `OverCap` that names the size and its cap, even for a size that's free. Inside a collection, a cap is for each item. Otherwise the cap is taken on trust, so a command that's over it can cost more than its type's projection.
 
 ## Declared sizes
 Sizes are declared by the names that rates use. Inside a collection, a size is the most that any one item has. One that you leave out stays at its limit or cap, in every case of a variant, so declare the other cases' sizes as 0 if the header rules them out. A size is a `Size`, so use `Size.of` for a number that's read from a header.
@@ -301,9 +297,13 @@ The list is refused as `:unknown_field`, `:repeated`, `:over_limit` or `:over_ca
 
 The call takes about as long as registering does. That's under a microsecond for a Put, but some 20ms for a type with 1,000 sizes.
 
-Declared sizes are taken on trust, so a command that's over one can cost more than its projection. `lower` tells you when it does. You can ban the call with or without banning assumed caps:
-```text name=ban_declared_sizes
+Declared sizes are taken on trust, so a command that's over one can cost more than its projection. `lower` tells you when it does.
+
+## Banning the calls that take sizes on trust
+To ban assumed caps or declared sizes from your program, add one or both of these `nobody` lines to the `limits src/main.stet` block in its package.stet. A program can only have one such block, and a new tool already does, so only copy the first line if yours has none.
+```text name=bans
 limits src/main.stet
+  nobody may use storage/admission.register_with_assumed_caps
   nobody may use storage/admission.CommandType.projection_from_declared_sizes
 ```
 

@@ -72,6 +72,7 @@ $(block assumed_caps | sed 's/^/  /')
 END
 expect_output '2.2ms 201'
 
+cp src/main.stet assumes_caps
 cp package.stet unlimited
 
 set_limits() {
@@ -90,8 +91,8 @@ expect_ban() {
 
 # Any function can be banned by name, but this only catches one that's marked by `weakens`.
 no_opt_outs=$'limits src/main.stet\n  nobody may use other opt-outs'
-no_caps=$(block ban_caps)
-no_declared_sizes=$(block ban_declared_sizes)
+no_caps=$(block bans | grep -v declared_sizes)
+no_declared_sizes=$(block bans | grep -v assumed_caps)
 
 # This program assumes a cap, projects from a command and lowers it, but declares nothing.
 expect_ban "$no_opt_outs" register_with_assumed_caps
@@ -112,6 +113,20 @@ for limits in "$no_caps" "$no_declared_sizes"; do
   set_limits "$limits"
   expect_output "$(block first_output)"
 done
+
+# A new tool already has a block of limits, and both bans can be added to it.
+stet new tool tool empty > /dev/null
+both_bans=$(sed -n '/^limits src\/main.stet$/,/^$/p' tool/package.stet)
+rm -r tool
+[[ $both_bans ]] || fail "a new tool has no block of limits"
+both_bans+=$'\n'$(block bans | grep nobody)
+
+set_limits "$both_bans"
+expect_output "$(block first_output)"
+cp assumes_caps src/main.stet
+expect_ban "$both_bans" register_with_assumed_caps
+block header > src/main.stet
+expect_ban "$both_bans" projection_from_declared_sizes
 
 # Every block has a name of its own, and was used above.
 awk '/^```/ && ++fences % 2 { print $NF }' "$package/README.md" | sort > all_blocks
