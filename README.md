@@ -43,180 +43,6 @@ Rates and bounds are of type `Time`, a Duration that isn't negative. For one tha
 
 The gate doesn't hold or run commands, so give `admit` and `lower` a projection that covers the one that you queue.
 
-## From header to finish
-A type's projection covers its largest command, so it turns away small ones that would fit. This service admits a command by the size in its header, lowers it to its own projection once the body has arrived, and finishes it when it has run.
-```stet name=header
-import storage/admission { CommandType, Declared, Gate, free, per_byte, register }
-
-const mib = 1 << 20
-
-data Put { key: Text where it.size <= 256, payload: List<u8> where it.size <= 4 * mib }
-
-// Only a header that was admitted gets one of these, and it has to be finished exactly once.
-unique type Admitted { id: Int } must finish
-
-type Ready { admitted: Admitted, command: Put }
-
-fn on_header(edit gate: Gate<Int>, put: CommandType<Put>, id: Int, size: Size) -> Admitted? {
-  completion = {
-    gate.admit(id, put.projection_from_declared_sizes([Declared { field: "payload", size }]))
-  } catch problem {
-    Console.print("#{id} refused: {problem}")
-    return none
-  }
-
-  Console.print("#{id} admitted, and done within {completion}")
-  Admitted { id }
-}
-
-// `header` is what `on_header` returned for this same request.
-fn on_body(
-  edit gate: Gate<Int>,
-  put: CommandType<Put>,
-  take header: Admitted?,
-  take command: Put,
-) -> Ready? {
-  admitted = take header else return none
-  gate.lower(admitted.id, put.projection_of(command)) catch problem {
-    // It mustn't run, so give back its share.
-    Console.print("#{admitted.id} dropped: {problem}")
-    finish(edit gate, admitted)
-    return none
-  }
-
-  Console.print("#{admitted.id} is ready to run, with {gate.queued} queued")
-  Ready { admitted, command }
-}
-
-// Call this once a command has run or failed, or if its body never comes.
-fn finish(edit gate: Gate<Int>, take admitted: Admitted) {
-  Admitted { id } = take admitted
-  gate.finish(id) catch _ { panic("an admitted command is outstanding") }
-}
-
-fn main() {
-  put = register<Put>(200us, [free("key"), per_byte("payload", 2ms, divided_by: mib)])
-  var gate = Gate<Int>.new(10ms), queue = List<Ready>()
-
-  // Each client sends its body, even if its header was refused.
-  requests = [(1, 4 * mib, 4096), (1, 100, 100), (2, 5 * mib, 10), (3, mib, 2 * mib)]
-  for (id, declared_size, real_size) in requests {
-    header = on_header(edit gate, put, id, declared_size)
-    command = Put { key: "a", payload: List.filled(real_size, u8(0)) }
-    if take on_body(edit gate, put, header, command) is some(ready) { queue.push(ready) }
-  }
-
-  for ready in take queue {
-    Console.print("#{ready.admitted.id} writes {ready.command.payload.size} bytes")
-    finish(edit gate, take ready.admitted)
-  }
-
-  Console.print("all finished, with {gate.queued} queued")
-}
-```
-```text name=header_output
-#1 admitted, and done within 8.2ms
-#1 is ready to run, with 0.208ms queued
-#1 refused: a command with that id is still outstanding
-#2 refused: payload is declared over its limit of 4194304
-#3 admitted, and done within 2.408ms
-#3 dropped: Put counts for 2.2ms, and can't be raised to 4.2ms
-#1 writes 4096 bytes
-all finished, with 0s queued
-```
-**Keep what `on_header` returns with its own request, and never look it up by id.** A client whose header was refused may still send a body, and its id may be another command's. It has no `Admitted`, so it can't run, lower or finish anything.
-
-If you already have the command, just admit it with `put.projection_of(command)`. That takes longer for a collection with more items, but not for a payload with more bytes.
-
-## Sharing a gate among tasks
-A task that panics skips the rest of its code, even a `catch`, so a call of `finish` there isn't enough. The total never falls just because time passes, so that share would stay for good. Give `Admitted` a `cleanup` instead, which runs whether its task succeeds, fails, panics or is canceled:
-```stet name=shared_gate
-import storage/admission {
-  CostsMore, Gate, NotOutstanding, Projection, Rejection, Time, free, per_byte, register,
-}
-import tasks
-
-const mib = 1 << 20
-
-data Put { key: Text where it.size <= 256, payload: List<u8> where it.size <= 4 * mib }
-
-shared port Queue = Shares { admit, lower, release, queued }
-
-type Shares { gate: Gate<Int>, serials: Map<Int, Int> = Map(), last_serial: Int = 0 }
-
-// Only a command that was admitted gets one of these. Its share lasts just as long as this does.
-unique type Admitted { id: Int, serial: Int, completion: Time } cleanup Queue.release(id, serial)
-
-fn Shares.admit(edit self, id: Int, projection: Projection) -> Admitted fails Rejection {
-  completion = @gate.admit(id, projection)
-  @last_serial += 1
-  @serials[id] = @last_serial
-  Admitted { id, serial: @last_serial, completion }
-}
-
-fn Shares.lower(edit self, admitted: Admitted, projection: Projection)
-    fails CostsMore | NotOutstanding {
-  @gate.lower(admitted.id, projection)
-}
-
-// A cleanup that's interrupted runs again, and by then the id may be another command's.
-fn Shares.release(edit self, id: Int, serial: Int) {
-  if @serials.get(id) != serial { return }
-  @serials.swap_remove(id)
-  @gate.finish(id) catch _ { panic("an admitted command is outstanding") }
-}
-
-fn Shares.queued(self) -> Time { @gate.queued }
-
-fn serve(id: Int, projection: Projection, work: concurrent fn() fails WriteError) {
-  tasks.isolated(() => {
-    admitted = Queue.admit(id, projection)
-    Console.print("#{id} admitted, and done within {admitted.completion}")
-    work()
-  }) catch problem {
-    Console.print("#{id} didn't succeed: {problem}")
-  }
-
-  Console.print("  {Queue.queued()} queued")
-}
-
-type WriteError = disk_full | canceled
-
-fn write(time: Duration) {
-  if tasks.sleep(time) is not :woke { fail WriteError.canceled }
-}
-
-fn main() {
-  put = register<Put>(200us, [free("key"), per_byte("payload", 2ms, divided_by: mib)]).projection
-  with Queue = Shares { gate: Gate<Int>.new(10ms) } {
-    serve(1, put, () => panic("a bug"))
-    serve(2, put, () => fail WriteError.disk_full)
-    tasks.cancel_when(() => serve(3, put, () => write(1h)), () => { _ = tasks.sleep(1ms) })
-
-    // Two clients use the same id at once.
-    tasks.each_index(2, _ => serve(4, put, () => write(8ms)))
-  }
-}
-```
-```text name=shared_gate_output
-#1 admitted, and done within 8.2ms
-#1 didn't succeed: the work panicked
-  0s queued
-#2 admitted, and done within 8.2ms
-#2 didn't succeed: disk_full
-  0s queued
-#3 admitted, and done within 8.2ms
-#3 didn't succeed: canceled
-  0s queued
-#4 admitted, and done within 8.2ms
-#4 didn't succeed: a command with that id is still outstanding
-  8.2ms queued
-  0s queued
-```
-- **Admit a command in the task that runs it, and keep the `Admitted` until it has ended.** Give it a name, since `_ = Queue.admit(…)` drops it at once.
-- Leave `release` to the cleanup. To go from header to finish, have that task admit the header, read the body, call `Queue.lower` and run the command. If any step fails, the rest are skipped and the share is given back.
-- Run each command in `tasks.isolated`, a pool's worker or a server's request, since a panic anywhere else ends the process. Put the `with` outside those, and write `locked port` if several cores share the gate.
-
 ## Limits and rates
 | A field that's | Is limited by | And its rate is |
 |-|-|-|
@@ -232,6 +58,17 @@ The `where` can be on the field, its type or its record. A limit of 2^56 or more
 What's inside a field needs limits and rates too, by names such as `range.start`, `keys[]` for a collection's bare items, `entries[].value`, `labels[].key` for a Map, and `operation.put.0` for a variant.
 
 A variant is projected as its dearest case, at any depth, though every case needs its limits and rates. In a collection, each item counts as the dearest case. A mix of cases can round up more than one case does, so there the projection may be higher by up to 1us for each rate in the variant.
+
+## Writing a service
+A service has to finish each admitted command exactly once, however it ends, and must never run, lower or finish one that was refused. demo/ has two complete services to copy. Each gives an admitted command a value called `Admitted`, but the two work differently, so follow just one. In your own project, their import is `storage/admission`.
+
+**If one task owns the gate, and a panic ends your program, follow [demo/header.stet](demo/header.stet).** It admits a command by the size in its header, lowers it to its own projection once the body has arrived, and finishes it when it has run. Its `Admitted` is `must finish`, so the compiler makes you pass each one to `finish`.
+- Keep what `on_header` returns with its own request, and never look it up by id. A client whose header was refused may still send a body, and its id may be another command's.
+
+**If tasks share the gate, or your program outlives a panic, follow [demo/shared_gate.stet](demo/shared_gate.stet).** A task that panics skips the rest of its code, even a `catch`, so a call of `finish` there isn't enough. This `Admitted` has a `cleanup` instead, which gives its share back whether its task succeeds, fails, panics or is canceled.
+- Admit a command in the task that runs it, and keep the `Admitted` until it has ended. Give it a name, since `_ = Queue.admit(…)` drops it at once.
+- Leave `release` to the cleanup. To go from header to finish, have that task admit the header, read the body, call `Queue.lower` and run the command. If any step fails, the rest are skipped and the share is given back.
+- Run each command in `tasks.isolated`, a pool's worker or a server's request, since a panic anywhere else ends the process. Put the `with` outside those, and write `locked port` if several cores share the gate.
 
 ## Whole blocks
 A disk writes whole blocks, so 100 bytes can take as long as 4 KiB. To charge for that, give a rate by the byte a `block_size`:

@@ -1,3 +1,6 @@
+// A service in which one task owns the gate. It admits a command by its header, lowers it by its
+// body and then finishes it. README.md says when to follow this, and when shared_gate.stet.
+
 import admission { CommandType, Declared, Gate, free, per_byte, register }
 
 const mib = 1 << 20

@@ -1,3 +1,6 @@
+// A service whose tasks share a gate, and give their shares back however they end. README.md says
+// when to follow this, and when header.stet.
+
 import admission {
   CostsMore, Gate, NotOutstanding, Projection, Rejection, Time, free, per_byte, register,
 }

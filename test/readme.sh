@@ -1,6 +1,6 @@
 #!/usr/bin/env bash
-# README.md's examples run as they're shown, in a project that adds this package, and each of its
-# bans stops that project's build for its own call, and no other.
+# README.md's examples and the two services that it points to run in a project that adds this
+# package, and each of its bans stops that project's build for its own call, and no other.
 
 set -euo pipefail
 
@@ -22,21 +22,42 @@ expect_output() {
   diff -u - printed <<< "$1"
 }
 
-# Takes a block's name, and the file in demo/ that has the same program, with tests beside it.
-expect_demo() {
-  block "$1" | sed 's|^import storage/admission|import admission|' | diff -u - "$package/demo/$2"
+# Prints a service in demo/, with the import that README.md says to give it.
+service() {
+  sed 's|^import admission|import storage/admission|' "$package/demo/$1.stet"
 }
 
 block first > src/main.stet
 expect_output "$(block first_output)"
 
-block header > src/main.stet
-expect_output "$(block header_output)"
-expect_demo header header.stet
+header_output="\
+#1 admitted, and done within 8.2ms
+#1 is ready to run, with 0.208ms queued
+#1 refused: a command with that id is still outstanding
+#2 refused: payload is declared over its limit of 4194304
+#3 admitted, and done within 2.408ms
+#3 dropped: Put counts for 2.2ms, and can't be raised to 4.2ms
+#1 writes 4096 bytes
+all finished, with 0s queued"
 
-block shared_gate > src/main.stet
-expect_output "$(block shared_gate_output)"
-expect_demo shared_gate shared_gate.stet
+service header > src/main.stet
+expect_output "$header_output"
+
+service shared_gate > src/main.stet
+expect_output "\
+#1 admitted, and done within 8.2ms
+#1 didn't succeed: the work panicked
+  0s queued
+#2 admitted, and done within 8.2ms
+#2 didn't succeed: disk_full
+  0s queued
+#3 admitted, and done within 8.2ms
+#3 didn't succeed: canceled
+  0s queued
+#4 admitted, and done within 8.2ms
+#4 didn't succeed: a command with that id is still outstanding
+  8.2ms queued
+  0s queued"
 
 block blocks > src/main.stet
 expect_output "$(block blocks_output)"
@@ -101,11 +122,11 @@ set_limits "$no_declared_sizes"
 expect_output '2.2ms 201'
 
 # This one declares sizes, but assumes no cap.
-block header > src/main.stet
+service header > src/main.stet
 expect_ban "$no_opt_outs" projection_from_declared_sizes
 expect_ban "$no_declared_sizes" projection_from_declared_sizes
 set_limits "$no_caps"
-expect_output "$(block header_output)"
+expect_output "$header_output"
 
 # The bans leave plain registration alone.
 block first > src/main.stet
@@ -125,7 +146,7 @@ set_limits "$both_bans"
 expect_output "$(block first_output)"
 cp assumes_caps src/main.stet
 expect_ban "$both_bans" register_with_assumed_caps
-block header > src/main.stet
+service header > src/main.stet
 expect_ban "$both_bans" projection_from_declared_sizes
 
 # Every block has a name of its own, and was used above.
