@@ -12,11 +12,10 @@ None.
 6. If its author wrote a limit that compares a charged integer with a constant, in a `where` or a `claim`, the type is never silently projected from the integer's width instead.
 7. Nothing that has a size is free unless it's marked as `free`.
 8. A size is charged for the fewest whole blocks that hold it. With no block size, or one of 1, that's exactly the bytes that there are.
-9. A service that follows README.md counts each admitted command until it ends, and no longer. A command that was refused never runs, lowers or finishes anything.
+9. A service that follows README.md and the example that it points to counts each admitted command until it ends, and no longer. A command that was refused never runs, lowers or finishes anything.
 
 ## Other rules
 - The queue is taken to run one command at a time, in order, and the running one counts in full.
-- Every text and collection needs a limit, at any depth and even if it's free.
 - A text's or a collection's limit has to compare `.size` with a constant that's written out. A limit on `char_count()`, on a sum of sizes or inside a function isn't read, so such a field counts as unlimited.
 - If `and` joins `it.size < n` to another test, it may count as `it.size <= n`, which is safe but one too high.
 - If several limits can be read, the tightest counts. It counts even beside a tighter one that can't be read, so long as it's within the integer's width.
@@ -33,4 +32,3 @@ None.
 - Of several rates of zero time, or several sizes that are over their caps, the first in the type's order is named. Of several faults in declared sizes, the first entry's is.
 - A collection's variant gets its extra 1us only for a rate that isn't a whole number of microseconds for each byte or item, whatever its block size, and only if more than one of its cases is charged for. It counts toward the field's share.
 - The field that contributed most is one of the command's own, and not something inside one. It's named even if the fixed cost or the waiting work is larger.
-- An integer that's charged for and is negative counts as zero, so -1 can't stand for "no limit".

@@ -1,4 +1,4 @@
-// Laws that README.md's "What's proved" rests on. No code or other proof calls them, so nothing
+// Laws that README.md's list of proofs rests on. No code or other proof calls them, so nothing
 // would fail if one were deleted, but README.md would then promise more than is proved.
 
 import ./costs { Charge }
