@@ -3,7 +3,6 @@
 
 pub module
 
-import ./blocks
 import ./caps
 import ./costs
 import ./declarations
@@ -18,11 +17,13 @@ import ./tighter
 
 pub trait Measured = measures.Measured
 
+// An importer that saves one of these, such as a Rate, records which module declares each type in
+// it. So moving a declaration stops that importer's release until it has run `stet accept` again.
 pub type Time = costs.Time
 pub type Divisor = costs.Divisor
-pub type BlockSize = blocks.BlockSize
+pub type BlockSize = measures.BlockSize
 pub type Price = costs.Price
-pub type Share = projections.Share
+pub type Share = costs.Share
 pub type Projection = projections.Projection
 pub type Basis = rates.Basis
 pub type Rate = rates.Rate

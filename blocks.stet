@@ -1,7 +1,6 @@
 // Rounds sizes up to whole blocks, and tallies them over a collection's items.
 
-// How many bytes a disk writes at once.
-pub type BlockSize = Int where it >= 1
+import ./measures { BlockSize }
 
 // The bytes in the fewest blocks that hold this size.
 pub spec fn in_blocks(size: Int, block_size: BlockSize) -> Int {

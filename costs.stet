@@ -3,7 +3,7 @@
 
 must only panic explicitly
 
-import ./blocks { BlockSize }
+import ./measures { BlockSize }
 import ./sizes { Case, Route }
 
 // Half of a Duration's range, which is about 18,000 years, so that adding two is always exact.
@@ -20,6 +20,9 @@ pub data Price { time: Time, divided_by: Divisor, block_size: BlockSize = 1 }
 // many bytes or items a projection counts: the worst case that the limits allow, or in a command's
 // own projection, what that command really has.
 pub data Charge { field: Text, route: Route, cases: List<Case>, price: Price, quantity: Size }
+
+// A field, and the most that it can add to a command's cost.
+pub data Share { field: Text, cost: Time }
 
 // In microseconds, rounded up.
 pub spec fn price_of(price: Price, size: Int) -> Int {

@@ -2,8 +2,8 @@
 
 must only panic explicitly
 
-import ./costs { Time }
-import ./projections { Projection, Share }
+import ./costs { Share, Time }
+import ./projections { Projection }
 
 // Ids are the caller's own, such as request numbers.
 pub type Gate<Id: Key + Copy + Owned> {

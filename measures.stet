@@ -2,12 +2,16 @@
 // what one of them comes to in a command.
 
 import type_parts { Array, Optional, Refused, Slice }
-import ./blocks { BlockSize, Tally }
+import ./blocks { Tally }
 import ./openness { Anything, Openness }
 import ./positions { Position, part_name }
 import ./refusals { Problem }
 import ./sizes { Measure }
 import ./widths { Whole }
+
+// How many bytes a disk writes at once. It isn't in blocks.stet for the reason that's given in
+// admission.stet.
+pub type BlockSize = Int where it >= 1
 
 // A type that a command can hold. A record with private fields needs the line
 // `Put is Measured { may read }`. The members are internal, so that no type can misreport its own

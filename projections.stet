@@ -2,14 +2,13 @@
 
 must only panic explicitly
 
-import ./costs { Charge, Time, add_price, dearest, longest_time, price_of, worst_cost, worst_of }
+import ./costs {
+  Charge, Share, Time, add_price, dearest, longest_time, price_of, worst_cost, worst_of,
+}
 import ./mixes
 import ./rates { Rate }
 import ./refusals { Problem }
 import ./sizes { Measure }
-
-// A field, and the most that it can add to a command's cost.
-pub data Share { field: Text, cost: Time }
 
 // The worst case of a command type, or of one command. The fields are readonly, so that no caller
 // can make up a cheaper one.

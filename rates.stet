@@ -2,8 +2,9 @@
 
 must only panic explicitly
 
-import ./blocks { BlockSize, in_blocks, whole_blocks }
+import ./blocks { in_blocks, whole_blocks }
 import ./costs { Charge, Price, price_of }
+import ./measures { BlockSize }
 import ./refusals { Problem }
 import ./sizes { Doubt, Measure }
 

@@ -1,7 +1,7 @@
 // Proves that lower limits never give a higher projection. None of this is built.
 
-import ./blocks { BlockSize }
 import ./costs { Charge }
+import ./measures { BlockSize }
 import ./rates { Rate }
 import ./sizes { Measure }
 
